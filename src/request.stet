@@ -1,0 +1,90 @@
+// What the charity knows before a round of shipments: its stock, its donors and its schools.
+import json { Json }
+import unicode
+
+// The cap is far above any real figure. It keeps a count times a wattage exact in 64 bits.
+pub type Amount = Int where 0 <= it <= 1_000_000_000
+pub type Positive = Int where 1 <= it <= 1_000_000_000
+pub type Name = Text where not it.is_blank(), "can't be blank"
+
+pub data Request {
+  policy: Policy = Policy {},
+  models: Map<Text, Model>,
+  donors: Map<Text, List<Condition>>,  // A school has to meet all of a donor's conditions.
+  inventory: List<Batch>,
+  schools: List<School>,
+}
+
+pub Request is Json
+
+pub data Policy {
+  pupils_per_seat: Positive = 2,
+  seats_per_spare: Positive = 10,
+  low_power_watts: Amount = 30,  // A computer that draws at most this is saved for solar sites.
+}
+
+// Any two units of a model are interchangeable. `watts` is the most that one of them draws.
+pub data Model { kind: Kind, watts: Positive, connectors: List<Connector> = [] }
+  where kind is :laptop or connectors.size > 0, "a desktop or a monitor needs a connector"
+
+// A laptop is any computer that has its own screen.
+pub type Kind = laptop | desktop | monitor
+pub type Connector = vga | dvi | hdmi | displayport | usb_c
+
+// Each condition lists what's allowed, so a misspelling holds a gift back and can't misdirect it.
+pub type Condition =
+  | regions(List<Text>)  // The school is in one of these regions.
+  | tags(List<Text>)     // It has one of these tags, such as "public" or "primary".
+  | schools(List<Text>)  // It's one of these schools.
+
+// Working units of one model from one donor.
+pub data Batch { donor: Text, model: Text, serials: List<Name> }
+
+pub data School {
+  name: Name,
+  region: Text,
+  tags: List<Text> = [],
+  pupils: Positive,
+  class_size: Positive,
+  working_computers: Amount,
+  supply: Supply,
+  available_watts: Amount,  // What's left of the supply when its existing equipment is running.
+  waiting_credit: Amount = 0,
+} where class_size <= pupils, "class_size is more than pupils"
+
+pub type Supply = grid | solar
+
+pub type Mistake =
+  | unknown_model(Text)
+  | unknown_donor(Text)
+  | repeated_serial(Text)
+  | repeated_school(Text)
+
+pub Mistake is Shown {
+  fn text(self) -> Text {
+    match self {
+      :unknown_model(name) => "the inventory's model \"{name}\" isn't listed under models"
+      :unknown_donor(name) => "the inventory's donor \"{name}\" isn't listed under donors"
+      :repeated_serial(serial) => "the serial number \"{serial}\" is listed twice"
+      :repeated_school(name) => "the school \"{name}\" is listed twice"
+    }
+  }
+}
+
+// Repeats are found whatever their case or the spaces around them, since "ab1" and "AB1 " are one
+// machine that was typed in twice.
+pub fn Request.validate(self) fails Mistake {
+  var serials = Set<Text>()
+  for batch in @inventory {
+    if not @models.has(batch.model) { fail :unknown_model(batch.model) }
+    if not @donors.has(batch.donor) { fail :unknown_donor(batch.donor) }
+    for serial in batch.serials {
+      if not serials.add(unicode.name_key(serial)) { fail :repeated_serial(serial) }
+    }
+  }
+
+  var names = Set<Text>()
+  for school in @schools {
+    if not names.add(unicode.name_key(school.name)) { fail :repeated_school(school.name) }
+  }
+}

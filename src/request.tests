@@ -1,0 +1,53 @@
+import ./samples { batch, request_for, school }
+
+const small = """
+  \{
+    "models": \{"T1": \{"kind": "desktop", "watts": 60, "connectors": ["vga"]}},
+    "donors": \{"Bank": [\{"regions": ["North"]}]},
+    "inventory": [\{"donor": "Bank", "model": "T1", "serials": ["A1"]}],
+    "schools": [\{"name": "Hill", "region": "North", "pupils": 90, "class_size": 30,
+      "working_computers": 2, "supply": "solar", "available_watts": 400}]
+  }
+  """
+
+fn refused_at(before: Str, after: Str) -> Text {
+  _ = json.decode_strict<Request>(small.replace(before, after)) catch e { return "{e.path}" }
+  "accepted"
+}
+
+test "a request is read from JSON" {
+  read = json.decode_strict<Request>(small)
+  read.validate()
+  expect read.donors.get("Bank") == [Condition.regions(["North"])]
+  expect read.schools[0].waiting_credit == 0 and read.policy.pupils_per_seat == 2
+}
+
+test "impossible figures are refused where they come in" {
+  expect refused_at("60", "0") == "models.T1.watts"
+  expect refused_at("400", "-1") == "schools[0].available_watts"
+  expect refused_at("90", "1000000001") == "schools[0].pupils"
+  expect refused_at("30", "91") == "schools[0]"
+  expect refused_at(`["vga"]`, "[]") == "models.T1"
+  expect refused_at("A1", " ") == "inventory[0].serials[0]"
+}
+
+test "a donor's condition can't be lost to a slip" {
+  expect refused_at("regions", "region").starts_with("donors.Bank")
+  expect refused_at(`[{"regions": ["North"]}]`, "null").starts_with("donors.Bank")
+  expect refused_at(`["North"]}`, `["North"], "tags": ["public"]}`).starts_with("donors.Bank")
+  expect refused_at(`["North"]}]`, `["North"]}], "Bank": []`).starts_with("donors")
+}
+
+test "a batch has to name a known model and donor" {
+  expect request_for([], [batch(1, "slab")]).validate() fails :unknown_model("slab")
+  expect request_for([], [batch(1, "led", "who")]).validate() fails :unknown_donor("who")
+}
+
+test "a serial number or a school can't be listed twice, however it's typed" {
+  again = each("open-led-1", "OPEN-LED-1", " open-led-1")
+  inventory = [batch(1, "led"), Batch { donor: "civic", model: "crt", serials: [again] }]
+  expect request_for([], inventory).validate() fails :repeated_serial(again)
+  expect request_for([school("Hill"), school("hill ")], []).validate() fails :repeated_school(
+    "hill "
+  )
+}

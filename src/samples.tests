@@ -1,0 +1,39 @@
+// Builds small requests for the tests.
+import ./request { Amount, Batch, Condition, Model, Positive, Request, School }
+
+pub const models: Map<Text, Model> = Map.of_pairs([
+  ("tower", Model { kind: :desktop, watts: 100, connectors: [:vga, :dvi] }),
+  ("mini", Model { kind: :desktop, watts: 20, connectors: [:hdmi] }),
+  ("laptop", Model { kind: :laptop, watts: 45 }),
+  ("netbook", Model { kind: :laptop, watts: 15 }),
+  ("crt", Model { kind: :monitor, watts: 70, connectors: [:vga] }),
+  ("lcd", Model { kind: :monitor, watts: 30, connectors: [:dvi] }),
+  ("led", Model { kind: :monitor, watts: 10, connectors: [:vga, :hdmi] }),
+])
+
+pub const donors: Map<Text, List<Condition>> = Map.of_pairs([
+  ("open", List<Condition>()),
+  ("northern", [Condition.regions(["North"])]),
+  ("civic", [Condition.tags(["public"])]),
+])
+
+// By default its class needs two seats and a spare, which is three computers.
+pub fn school(name: Str, watts: Amount = 5000, class_size: Positive = 4) -> School {
+  School {
+    name,
+    region: "South",
+    pupils: 100,
+    class_size,
+    working_computers: 0,
+    supply: :grid,
+    available_watts: watts,
+  }
+}
+
+pub fn batch(count: Int, model: Str, donor: Str = "open") -> Batch {
+  Batch { donor, model, serials: List.filled_by(count, i => "{donor}-{model}-{i + 1}") }
+}
+
+pub fn request_for(schools: [School], inventory: [Batch]) -> Request {
+  Request { models, donors, inventory: copy inventory, schools: copy schools }
+}
