@@ -1,0 +1,34 @@
+import ./request { Amount, Positive }
+import ./samples
+
+fn school(name: Str, pupils: Positive, working_computers: Amount, credit: Amount = 0) -> School {
+  School {
+    ..samples.school(name, class_size: 1),
+    pupils,
+    working_computers,
+    waiting_credit: credit,
+  }
+}
+
+fn order(schools: [School]) -> Text { rank(schools).map(ranked => ranked.name).join(" ") }
+
+test "more pupils per working computer comes first, whatever the credit" {
+  expect order([school("a", 900, 30, 9), school("b", 100, 2), school("c", 5, 0)]) == "c b a"
+}
+
+test "ratios that differ by a hair aren't rounded together" {
+  a = school("a", 1_000_000_000, 999_999_999, 9)
+  expect order([a, school("b", 999_999_999, 999_999_998)]) == "b a"
+}
+
+test "ties go to credit, then to pupils, then by name" {
+  per_100 = each(0, 1)
+  expect order([
+    school("d", 100, per_100),
+    school("c", 100, per_100),
+    school("b", 200, 2 * per_100),
+    school("e", 100, per_100, 1),
+  ]) == "e b c d"
+}
+
+expect order([]) == ""
