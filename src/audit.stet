@@ -1,0 +1,107 @@
+// Checks a finished plan against the promises, so that the search can change without risking them.
+import ./classroom
+import ./plan { Item, Plan, Shipment }
+import ./promises
+import ./request { Request, School }
+
+pub fn passes(request: Request, plan: Plan) -> Bool {
+  claim if result { promises.are_kept(request, plan) }
+
+  items = plan.shipments.flat_map(shipment => shipment.computers + shipment.monitors)
+  has_no_repeats(items)
+    and are_in_inventory(request, items)
+    and suit_their_schools(request, plan.shipments)
+    and lists_everyone(request, plan)
+}
+
+fn has_no_repeats(items: [Item]) -> Bool {
+  claim if result { items.all_distinct(item => item.serial) }
+
+  var seen = Set<Text>()
+  for item in items {
+    if not seen.add(item.serial) { return false }
+  }
+
+  true
+}
+
+fn are_in_inventory(request: Request, items: [Item]) -> Bool {
+  claim if result {
+    every item in items { promises.is_in_inventory(request, item) }
+  }
+
+  var owned = Set<Item>()
+  for batch in request.inventory {
+    for serial in batch.serials {
+      _ = owned.add(Item { serial, model: batch.model, donor: batch.donor })
+    }
+  }
+
+  items.all(item => owned.has(item))
+}
+
+fn suit_their_schools(request: Request, shipments: [Shipment]) -> Bool {
+  claim if result {
+    every shipment in shipments {
+      any school in request.schools { promises.suits(request, school, shipment) }
+    }
+  }
+
+  shipments.all(shipment => request.schools.any(school => {
+    school.name == shipment.school
+      and donors_agree(request, school, shipment)
+      and is_classroom(request, school, shipment)
+      and is_within_power(request, school, shipment)
+  }))
+}
+
+fn donors_agree(request: Request, school: School, shipment: Shipment) -> Bool {
+  claim if result { promises.donors_agree(request, school, shipment) }
+
+  (shipment.computers + shipment.monitors).all(item => {
+    request.donors.get(item.donor) is some(conditions) and classroom.allows(conditions, school)
+  })
+}
+
+fn is_classroom(request: Request, school: School, shipment: Shipment) -> Bool {
+  claim if result { promises.is_classroom(request, school, shipment) }
+
+  needs = classroom.needs_of(school, request.policy)
+  if shipment.seats != needs.seats or shipment.spares != needs.spares { return false }
+  if shipment.computers.size != needs.computers() { return false }
+
+  name = shipment.computers[0].model
+  if shipment.computers.any(computer => computer.model != name) { return false }
+
+  model = request.models.get(name) else return false
+  if model.kind is :laptop { return shipment.monitors.is_empty() }
+  shipment.monitors.size == needs.computers() and shipment.monitors.all(monitor => {
+    request.models.get(monitor.model) is some(screen) and classroom.plugs_into(screen, model)
+  })
+}
+
+fn is_within_power(request: Request, school: School, shipment: Shipment) -> Bool {
+  claim if result { promises.is_within_power(request, school, shipment) }
+
+  items = shipment.computers + shipment.monitors
+  var watts = 0
+  for at, item in items {
+    invariant watts == items[..at].sum(counted => promises.draw(request, counted))
+
+    model = request.models.get(item.model) else return false
+    watts += model.watts
+  }
+
+  watts == shipment.watts and watts <= school.available_watts
+}
+
+fn lists_everyone(request: Request, plan: Plan) -> Bool {
+  claim if result { promises.nobody_is_dropped(request, plan) }
+
+  served = Set.of(plan.shipments.map(shipment => shipment.school))
+  waiting = Set.of(plan.waiting.map(entry => (entry.school, entry.waiting_credit)))
+  plan.shipments.size + plan.waiting.size == request.schools.size
+    and request.schools.all(school => {
+      served.has(school.name) or waiting.has((school.name, school.waiting_credit))
+    })
+}

@@ -1,0 +1,98 @@
+// What every plan promises, in terms of the request alone. Nothing here runs, and nothing here
+// calls the code that it judges.
+import ./plan { Item, Plan, Shipment }
+import ./request { Condition, Request, School }
+
+pub spec fn are_kept(request: Request, plan: Plan) -> Bool {
+  no_serial_ships_twice(plan)
+    and ships_only_what_we_have(request, plan)
+    and (every shipment in plan.shipments {
+      any school in request.schools { suits(request, school, shipment) }
+    })
+    and nobody_is_dropped(request, plan)
+}
+
+pub spec fn no_serial_ships_twice(plan: Plan) -> Bool {
+  shipped_items(plan).all_distinct(item => item.serial)
+}
+
+pub spec fn ships_only_what_we_have(request: Request, plan: Plan) -> Bool {
+  every item in shipped_items(plan) { is_in_inventory(request, item) }
+}
+
+pub spec fn shipped_items(plan: Plan) -> [Item] {
+  plan.shipments.flat_map(shipment => shipment.computers + shipment.monitors)
+}
+
+pub spec fn is_in_inventory(request: Request, item: Item) -> Bool {
+  any batch in request.inventory {
+    batch.model == item.model
+      and batch.donor == item.donor
+      and any serial in batch.serials { serial == item.serial }
+  }
+}
+
+pub spec fn suits(request: Request, school: School, shipment: Shipment) -> Bool {
+  shipment.school == school.name
+    and donors_agree(request, school, shipment)
+    and is_classroom(request, school, shipment)
+    and is_within_power(request, school, shipment)
+}
+
+pub spec fn donors_agree(request: Request, school: School, shipment: Shipment) -> Bool {
+  every item in shipment.computers + shipment.monitors {
+    request.donors.get(item.donor) is some(conditions)
+      and every condition in conditions { meets(school, condition) }
+  }
+}
+
+spec fn meets(school: School, condition: Condition) -> Bool {
+  match condition {
+    :regions(regions) => any region in regions { region == school.region }
+    :tags(tags) => any tag in tags { school.tags.has(tag) }
+    :schools(names) => any name in names { name == school.name }
+  }
+}
+
+pub spec fn is_classroom(request: Request, school: School, shipment: Shipment) -> Bool {
+  shipment.seats * request.policy.pupils_per_seat >= school.class_size
+    and shipment.spares * request.policy.seats_per_spare >= shipment.seats
+    and shipment.computers.size == shipment.seats + shipment.spares
+    and every computer in shipment.computers {
+      computer.model == shipment.computers[0].model and has_screen(request, computer, shipment)
+    }
+}
+
+spec fn has_screen(request: Request, computer: Item, shipment: Shipment) -> Bool {
+  model = request.models.get(computer.model) else return false
+  match model.kind {
+    :laptop => shipment.monitors.size == 0
+    :monitor => false
+    :desktop => shipment.monitors.size == shipment.computers.size
+      and every monitor in shipment.monitors {
+        request.models.get(monitor.model) is some(screen)
+          and screen.kind is :monitor
+          and any connector in screen.connectors { model.connectors.has(connector) }
+      }
+  }
+}
+
+pub spec fn is_within_power(request: Request, school: School, shipment: Shipment) -> Bool {
+  shipment.watts == (shipment.computers + shipment.monitors).sum(item => draw(request, item))
+    and shipment.watts <= school.available_watts
+}
+
+// `is_classroom` rules out an unknown model.
+pub spec fn draw(request: Request, item: Item) -> Int {
+  if request.models.get(item.model) is some(model) { model.watts } else { 0 }
+}
+
+pub spec fn nobody_is_dropped(request: Request, plan: Plan) -> Bool {
+  plan.shipments.size + plan.waiting.size == request.schools.size
+    and every school in request.schools {
+      (any shipment in plan.shipments { shipment.school == school.name })
+        or any entry in plan.waiting {
+          entry.school == school.name and entry.waiting_credit == school.waiting_credit
+        }
+    }
+}
