@@ -1,0 +1,58 @@
+import ./request { Batch, School }
+import ./samples { batch, request_for, school }
+
+// Sums up a plan as "a: 3 open-tower, 3 open-lcd; b waits".
+fn outcome(schools: [School], inventory: [Batch]) -> Text {
+  plan = allocate(request_for(schools, inventory))
+  sent = plan.shipments.map(shipment => {
+    var counts = Map<Text, Int>()
+    for item in shipment.computers + shipment.monitors {
+      counts.increment("{item.donor}-{item.model}")
+    }
+
+    "{shipment.school}: {counts.map((lot, count) => "{count} {lot}").join(", ")}"
+  })
+
+  (sent + plan.waiting.map(entry => "{entry.school} waits")).join("; ")
+}
+
+expect outcome([], []) == ""
+expect outcome([school("a")], []) == "a waits"
+expect outcome([school("a")], [batch(3, "slab")]) fails :unknown_model("slab")
+
+test "the neediest school is served, and the other keeps its credit" {
+  equipped = School { ..school("a"), working_computers: 9, waiting_credit: 4 }
+  plan = allocate(request_for([equipped, school("b")], [batch(5, "laptop")]))
+  expect plan.shipments.map(sent => (sent.school, sent.rank, sent.watts)) == [("b", 1, 135)]
+  expect plan.waiting.map(entry => (entry.school, entry.rank, entry.waiting_credit))
+    == [("a", 2, 4)]
+  expect plan.unshipped.map(left => left.serials) == [["open-laptop-4", "open-laptop-5"]]
+}
+
+test "a school that can't be served doesn't hold up the next" {
+  expect outcome([school("a", class_size: 6), school("b")], [batch(3, "laptop")])
+    == "b: 3 open-laptop; a waits"
+}
+
+test "donors can be mixed in a classroom, but models can't" {
+  public = School { ..school("a"), tags: ["public"] }
+  expect outcome([public], [batch(2, "laptop"), batch(1, "laptop", "civic")])
+    == "a: 1 civic-laptop, 2 open-laptop"
+  expect outcome([public], [batch(2, "laptop"), batch(2, "netbook")]) == "a waits"
+}
+
+test "conditions cover both computers and monitors" {
+  expect outcome([school("a")], [batch(3, "laptop", "northern")]) == "a waits"
+  expect outcome([school("a")], [batch(3, "tower"), batch(3, "lcd", "northern")]) == "a waits"
+}
+
+test "each desktop needs a monitor that fits, even the spare" {
+  expect outcome([school("a")], [batch(3, "tower"), batch(2, "lcd")]) == "a waits"
+  expect outcome([school("a")], [batch(3, "mini"), batch(3, "lcd")]) == "a waits"
+}
+
+test "the power limit counts monitors and spares, to the watt" {
+  inventory = [batch(3, "tower"), batch(3, "crt"), batch(2, "led")]
+  expect outcome([school("a", 390)], inventory) == "a: 3 open-tower, 2 open-led, 1 open-crt"
+  expect outcome([school("a", 389)], inventory) == "a waits"
+}

@@ -1,0 +1,127 @@
+// The warehouse during a round, arranged so that a search counts lots and not single machines.
+import ./classroom { Needs, Units }
+import ./plan { Item }
+import ./request { Batch, Model, Name, Positive, Request, School }
+
+// All the units of one model from one donor.
+pub data Lot {
+  model: Text,
+  watts: Positive,
+  donor: Text,
+  donor_index: Size,    // The donor's position in the request.
+  serials: List<Name>,  // Those still here, with the next to leave at the end.
+}
+
+// One model of computer. Its lists hold positions in the stock's lots.
+pub data Shelf {
+  name: Text,
+  model: Model,
+  computers: List<Size>,
+  lightest_monitors: List<Size>,  // Those that plug into it, from the fewest watts up.
+}
+
+pub data Pick { lot: Size, count: Size }
+
+pub type Stock { pub readonly lots: List<Lot>, pub readonly shelves: List<Shelf> }
+
+// A school, with what every search needs to know about it.
+pub data Applicant { school: School, rank: Int, needs: Needs, allowed_donors: List<Bool> }
+
+pub fn Applicant.new(request: Request, school: School, rank: Int) -> Applicant {
+  allowed_donors = request.donors.map((_, conditions) => classroom.allows(conditions, school))
+  Applicant { school, rank, needs: classroom.needs_of(school, request.policy), allowed_donors }
+}
+
+pub fn Applicant.may_have(self, lot: Lot) -> Bool { @allowed_donors[lot.donor_index] }
+
+// The request has to be valid. Everything is sorted, so the order of its lists doesn't matter.
+pub fn Stock.new(request: Request) -> Stock {
+  lots = lots_of(request)
+  models = lots.map(lot => model_of(request, lot.model))
+  var shelves = List<Shelf>()
+  for name, model in request.models {
+    if model.kind is :monitor { continue }
+    var shelf = Shelf { name, model, computers: [], lightest_monitors: [] }
+    for at, lot in lots {
+      if lot.model == name { shelf.computers.push(at) }
+      if classroom.plugs_into(models[at], model) { shelf.lightest_monitors.push(at) }
+    }
+
+    shelf.lightest_monitors.sort_by(at => lots[at].watts)
+    shelves.push(shelf)
+  }
+
+  shelves.sort_by(shelf => shelf.name[..])
+  Stock { lots, shelves }
+}
+
+fn lots_of(request: Request) -> List<Lot> {
+  var donor_indexes = Map<Text, Size>()
+  for at, donor in request.donors.keys() { donor_indexes[donor] = at }
+
+  var merged = Map<(Text, Text), List<Name>>()
+  for batch in request.inventory {
+    edit serials = merged.get_or_insert((batch.model, batch.donor), [])
+    for serial in batch.serials { serials.push(serial) }
+  }
+
+  var lots = List<Lot>()
+  for (model, donor), serials in merged {
+    lots.push(Lot {
+      model,
+      watts: model_of(request, model).watts,
+      donor,
+      donor_index: donor_indexes.get(donor) else panic("a valid request lists each batch's donor"),
+      serials: serials.sorted().reversed(),
+    })
+  }
+
+  lots.sort_by(lot => (lot.model[..], lot.donor[..]))
+  lots
+}
+
+fn model_of(request: Request, name: Str) -> Model {
+  request.models.get(name) else panic("a valid request lists each batch's model")
+}
+
+// Picks as many of the wanted units as it can from the accepted lots, going through them in order.
+pub fn Stock.gather(self, order: [Size], wanted: Units, accepts: fn(Lot) -> Bool) -> List<Pick> {
+  var picks = List<Pick>(), missing = Int(wanted)
+  for at in order {
+    lot = @lots[at]
+    if lot.serials.is_empty() or not accepts(lot) { continue }
+    count = min(missing, lot.serials.size)
+    picks.push(Pick { lot: at, count })
+    missing -= count
+    if missing == 0 { break }
+  }
+
+  picks
+}
+
+pub fn units_in(picks: [Pick]) -> Int { picks.sum(pick => pick.count) }
+
+pub fn Stock.watts_of(self, picks: [Pick]) -> Int {
+  picks.sum(pick => pick.count * @lots[pick.lot].watts)
+}
+
+pub fn Stock.hand_out(edit self, picks: [Pick]) -> List<Item> {
+  var items = List<Item>()
+  for pick in picks {
+    edit lot = @lots[pick.lot]
+    for _ in 0..pick.count {
+      serial = lot.serials.pop() else panic("a pick is no larger than its lot")
+      items.push(Item { serial, model: lot.model, donor: lot.donor })
+    }
+  }
+
+  items
+}
+
+pub fn Stock.remaining(self) -> List<Batch> {
+  @lots.filter_map(lot => if not lot.serials.is_empty() {
+    Batch { donor: lot.donor, model: lot.model, serials: lot.serials.reversed() }
+  } else {
+    none
+  })
+}
