@@ -5,7 +5,7 @@ import ./plan { Plan, Shipment, Waiting }
 import ./promises
 import ./ranking
 import ./request { Mistake, Request }
-import ./stock { Applicant, Stock }
+import ./stock { Applicant, Shelf, Stock }
 
 // Gives each school at most one classroom, starting with the neediest.
 pub fn allocate(request: Request) -> Plan fails Mistake {
@@ -18,18 +18,40 @@ pub fn allocate(request: Request) -> Plan fails Mistake {
 }
 
 fn draw_up(request: Request) -> Plan {
+  ranked = ranking.rank(request.schools)
+  applicants = List.filled_by(ranked.size, at => Applicant.new(request, ranked[at], at + 1))
   var stock = Stock.new(request)
-  var shipments = List<Shipment>(), waiting = List<Waiting>()
-  for at, school in ranking.rank(request.schools) {
-    applicant = Applicant.new(request, school, at + 1)
-    if offers.best_offer(stock, applicant) is some(offer) {
+  stock.save_for_solar(applicants)
+
+  // Solar sites have first call on low-power computers. Everything else goes by rank alone.
+  var shipments = List<Shipment>()
+  still_to_serve = serve(edit stock, edit shipments, applicants, (applicant, shelf) => {
+    applicant.school.supply is :solar and shelf.is_low_power
+  })
+
+  unserved = serve(edit stock, edit shipments, still_to_serve, (_, _) => true)
+
+  shipments.sort_by(shipment => shipment.rank)
+  Plan { shipments, waiting: unserved.map(keep_waiting), unshipped: stock.remaining() }
+}
+
+// Gives each applicant in turn a classroom from a shelf that's open to it, and returns the others.
+fn serve(
+  edit stock: Stock,
+  edit shipments: List<Shipment>,
+  applicants: [Applicant],
+  is_open: fn(Applicant, Shelf) -> Bool,
+) -> List<Applicant> {
+  var unserved = List<Applicant>()
+  for applicant in applicants {
+    if offers.best_offer(stock, applicant, shelf => is_open(applicant, shelf)) is some(offer) {
       shipments.push(ship(edit stock, applicant, offer))
     } else {
-      waiting.push(keep_waiting(applicant))
+      unserved.push(applicant)
     }
   }
 
-  Plan { shipments, waiting, unshipped: stock.remaining() }
+  unserved
 }
 
 fn ship(edit stock: Stock, applicant: Applicant, offer: Offer) -> Shipment {

@@ -1,5 +1,5 @@
-import ./request { Batch, School }
-import ./samples { batch, request_for, school }
+import ./request { Batch, Policy, School }
+import ./samples { batch, request_for, school, solar }
 
 // Sums up a plan as "a: 3 open-tower, 3 open-lcd; b waits".
 fn outcome(schools: [School], inventory: [Batch]) -> Text {
@@ -55,4 +55,30 @@ test "the power limit counts monitors and spares, to the watt" {
   inventory = [batch(3, "tower"), batch(3, "crt"), batch(2, "led")]
   expect outcome([school("a", 390)], inventory) == "a: 3 open-tower, 2 open-led, 1 open-crt"
   expect outcome([school("a", 389)], inventory) == "a waits"
+}
+
+test "a solar site has first call on low-power computers, whatever its rank" {
+  expect outcome([school("a"), solar("b")], [batch(3, "netbook")]) == "b: 3 open-netbook; a waits"
+  expect outcome([school("a"), solar("b")], [batch(3, "mini"), batch(3, "led"), batch(3, "laptop")])
+    == "a: 3 open-laptop; b: 3 open-mini, 3 open-led"
+}
+
+test "a solar site waits its turn for other computers" {
+  expect outcome([school("a"), solar("b", 500)], [batch(3, "laptop")])
+    == "a: 3 open-laptop; b waits"
+  expect outcome([solar("a", 500), school("b")], [batch(3, "laptop")])
+    == "a: 3 open-laptop; b waits"
+}
+
+test "the policy says what counts as low-power" {
+  request = request_for([school("a"), solar("b", 500)], [batch(3, "laptop")])
+  (limit, served) = each((44, "a"), (45, "b"))
+  plan = allocate(Request { ..request, policy: Policy { low_power_watts: limit } })
+  expect plan.shipments.map(sent => sent.school) == [served]
+}
+
+test "what a solar site can't use yet goes to a grid school only as a last resort" {
+  schools = [school("a"), solar("b", class_size: 6)]
+  expect outcome(schools, [batch(3, "netbook"), batch(3, "laptop")]) == "a: 3 open-laptop; b waits"
+  expect outcome(schools, [batch(3, "netbook")]) == "a: 3 open-netbook; b waits"
 }

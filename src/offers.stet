@@ -3,8 +3,18 @@ import ./stock { Applicant, Pick, Shelf, Stock, units_in }
 
 pub data Offer { computers: List<Pick>, monitors: List<Pick>, watts: Int }
 
-pub fn best_offer(stock: Stock, applicant: Applicant) -> Offer? {
-  stock.shelves.filter_map(shelf => offer_from(stock, shelf, applicant)).first()
+// Of the classrooms on the considered shelves, chooses the one that uses the fewest saved
+// computers, and then the one that draws the most, which leaves thrifty ones for weaker supplies.
+pub fn best_offer(stock: Stock, applicant: Applicant, considers: fn(Shelf) -> Bool) -> Offer? {
+  found = stock.shelves.filter_map(shelf => {
+    if considers(shelf) { offer_from(stock, shelf, applicant) } else { none }
+  })
+
+  found.min_by(offer => (saved_in(stock, offer), -offer.watts))
+}
+
+fn saved_in(stock: Stock, offer: Offer) -> Int {
+  offer.computers.sum(pick => if stock.lots[pick.lot].is_saved { pick.count } else { 0 })
 }
 
 // Returns none only if no classroom of this model can be made for the school.

@@ -30,6 +30,10 @@ pub fn school(name: Str, watts: Amount = 5000, class_size: Positive = 4) -> Scho
   }
 }
 
+pub fn solar(name: Str, watts: Amount = 100, class_size: Positive = 4) -> School {
+  School { ..school(name, watts, class_size), supply: :solar }
+}
+
 pub fn batch(count: Int, model: Str, donor: Str = "open") -> Batch {
   Batch { donor, model, serials: List.filled_by(count, i => "{donor}-{model}-{i + 1}") }
 }

@@ -8,14 +8,16 @@ pub data Lot {
   model: Text,
   watts: Positive,
   donor: Text,
-  donor_index: Size,    // The donor's position in the request.
-  serials: List<Name>,  // Those still here, with the next to leave at the end.
+  donor_index: Size,       // The donor's position in the request.
+  is_saved: Bool = false,  // It's low-power computers that a solar site on the list may have.
+  serials: List<Name>,     // Those still here, with the next to leave at the end.
 }
 
 // One model of computer. Its lists hold positions in the stock's lots.
 pub data Shelf {
   name: Text,
   model: Model,
+  is_low_power: Bool,
   computers: List<Size>,
   lightest_monitors: List<Size>,  // Those that plug into it, from the fewest watts up.
 }
@@ -41,7 +43,8 @@ pub fn Stock.new(request: Request) -> Stock {
   var shelves = List<Shelf>()
   for name, model in request.models {
     if model.kind is :monitor { continue }
-    var shelf = Shelf { name, model, computers: [], lightest_monitors: [] }
+    is_low_power = model.watts <= request.policy.low_power_watts
+    var shelf = Shelf { name, model, is_low_power, computers: [], lightest_monitors: [] }
     for at, lot in lots {
       if lot.model == name { shelf.computers.push(at) }
       if classroom.plugs_into(models[at], model) { shelf.lightest_monitors.push(at) }
@@ -82,6 +85,19 @@ fn lots_of(request: Request) -> List<Lot> {
 
 fn model_of(request: Request, name: Str) -> Model {
   request.models.get(name) else panic("a valid request lists each batch's model")
+}
+
+// Marks the computers that are saved for solar sites, and moves them to the back of their shelves.
+pub fn Stock.save_for_solar(edit self, applicants: [Applicant]) {
+  sites = applicants.filter(applicant => applicant.school.supply is :solar)
+  for edit shelf in @shelves {
+    if not shelf.is_low_power { continue }
+    for at in shelf.computers {
+      @lots[at].is_saved = sites.any(site => site.may_have(@lots[at]))
+    }
+
+    shelf.computers.sort_by(at => @lots[at].is_saved)
+  }
 }
 
 // Picks as many of the wanted units as it can from the accepted lots, going through them in order.
