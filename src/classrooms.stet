@@ -22,6 +22,7 @@ fn draw_up(request: Request) -> Plan {
   applicants = List.filled_by(ranked.size, at => Applicant.new(request, ranked[at], at + 1))
   var stock = Stock.new(request)
   stock.save_for_solar(applicants)
+  stock.arrange_by(offers.count_demand(stock, applicants))
 
   // Solar sites have first call on low-power computers. Everything else goes by rank alone.
   var shipments = List<Shipment>()

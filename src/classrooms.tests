@@ -82,3 +82,28 @@ test "what a solar site can't use yet goes to a grid school only as a last resor
   expect outcome(schools, [batch(3, "netbook"), batch(3, "laptop")]) == "a: 3 open-laptop; b waits"
   expect outcome(schools, [batch(3, "netbook")]) == "a: 3 open-netbook; b waits"
 }
+
+test "a school takes the gift that only it may have, and leaves the open one" {
+  model = each("laptop", "netbook")
+  schools = [School { ..school("a"), region: "North" }, school("b")]
+  expect outcome(schools, [batch(3, "laptop"), batch(3, model, "northern")])
+    == "a: 3 northern-{model}; b: 3 open-laptop"
+}
+
+test "a small class leaves the large set for a large class" {
+  expect outcome(
+    [school("a"), school("b", class_size: 8)],
+    [batch(5, "laptop"), batch(3, "netbook")],
+  ) == "a: 3 open-netbook; b: 5 open-laptop"
+}
+
+test "a strong supply leaves thrifty computers and monitors for a weak one" {
+  expect outcome(
+    [school("a"), school("b", 150)],
+    [batch(3, "laptop"), batch(3, "tower"), batch(3, "crt")],
+  ) == "a: 3 open-tower, 3 open-crt; b: 3 open-laptop"
+  expect outcome(
+    [school("a"), school("b", 390)],
+    [batch(6, "tower"), batch(3, "lcd"), batch(3, "crt")],
+  ) == "a: 3 open-tower, 3 open-crt; b: 3 open-tower, 3 open-lcd"
+}

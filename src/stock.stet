@@ -10,6 +10,7 @@ pub data Lot {
   donor: Text,
   donor_index: Size,       // The donor's position in the request.
   is_saved: Bool = false,  // It's low-power computers that a solar site on the list may have.
+  demand: Int = 0,         // How many schools could use it, at the start of the round.
   serials: List<Name>,     // Those still here, with the next to leave at the end.
 }
 
@@ -18,8 +19,9 @@ pub data Shelf {
   name: Text,
   model: Model,
   is_low_power: Bool,
-  computers: List<Size>,
-  lightest_monitors: List<Size>,  // Those that plug into it, from the fewest watts up.
+  computers: List<Size>,  // In the order that they should be used up.
+  monitors: List<Size>,  // Those that plug into it, in the order that they should be used up.
+  lightest_monitors: List<Size>,  // The same, from the fewest watts up.
 }
 
 pub data Pick { lot: Size, count: Size }
@@ -44,13 +46,21 @@ pub fn Stock.new(request: Request) -> Stock {
   for name, model in request.models {
     if model.kind is :monitor { continue }
     is_low_power = model.watts <= request.policy.low_power_watts
-    var shelf = Shelf { name, model, is_low_power, computers: [], lightest_monitors: [] }
-    for at, lot in lots {
-      if lot.model == name { shelf.computers.push(at) }
-      if classroom.plugs_into(models[at], model) { shelf.lightest_monitors.push(at) }
+    var shelf = Shelf {
+      name,
+      model,
+      is_low_power,
+      computers: [],
+      monitors: [],
+      lightest_monitors: [],
     }
 
-    shelf.lightest_monitors.sort_by(at => lots[at].watts)
+    for at, lot in lots {
+      if lot.model == name { shelf.computers.push(at) }
+      if classroom.plugs_into(models[at], model) { shelf.monitors.push(at) }
+    }
+
+    shelf.lightest_monitors = shelf.monitors.sorted_by(at => lots[at].watts)
     shelves.push(shelf)
   }
 
@@ -87,16 +97,25 @@ fn model_of(request: Request, name: Str) -> Model {
   request.models.get(name) else panic("a valid request lists each batch's model")
 }
 
-// Marks the computers that are saved for solar sites, and moves them to the back of their shelves.
+// Marks the computers that are saved for solar sites.
 pub fn Stock.save_for_solar(edit self, applicants: [Applicant]) {
   sites = applicants.filter(applicant => applicant.school.supply is :solar)
-  for edit shelf in @shelves {
+  for shelf in @shelves {
     if not shelf.is_low_power { continue }
     for at in shelf.computers {
       @lots[at].is_saved = sites.any(site => site.may_have(@lots[at]))
     }
+  }
+}
 
-    shelf.computers.sort_by(at => @lots[at].is_saved)
+// Records each lot's demand, and brings forward what the fewest schools could use, such as a gift
+// for one region or a monitor that's too hungry for most. Saved computers go to the back.
+pub fn Stock.arrange_by(edit self, demand: [Int]) {
+  for at, count in demand { @lots[at].demand = count }
+  for edit shelf in @shelves {
+    shelf.computers.sort_by(at => (@lots[at].is_saved, demand[at]))
+    shelf.monitors.sort_by(at => (demand[at], -@lots[at].watts))
+    shelf.lightest_monitors.sort_by(at => (@lots[at].watts, demand[at]))
   }
 }
 
