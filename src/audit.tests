@@ -37,7 +37,13 @@ test "a sound plan passes, and each slip is caught" {
   var plan = Plan {
     shipments: [shipment_to("a", 1), shipment_to("b", 3)],
     waiting: [
-      Waiting { school: "c", rank: 3, waiting_credit: 3, needs: Needs { seats: 2, spares: 1 } },
+      Waiting {
+        school: "c",
+        rank: 3,
+        waiting_credit: 3,
+        needs: Needs { seats: 2, spares: 1 },
+        lacks: [],
+      },
     ],
     unshipped: [],
   }

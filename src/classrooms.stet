@@ -5,6 +5,7 @@ import ./plan { Plan, Shipment, Waiting }
 import ./promises
 import ./ranking
 import ./request { Mistake, Request }
+import ./shortfalls
 import ./stock { Applicant, Shelf, Stock }
 
 // Gives each school at most one classroom, starting with the neediest.
@@ -33,7 +34,8 @@ fn draw_up(request: Request) -> Plan {
   unserved = serve(edit stock, edit shipments, still_to_serve, (_, _) => true)
 
   shipments.sort_by(shipment => shipment.rank)
-  Plan { shipments, waiting: unserved.map(keep_waiting), unshipped: stock.remaining() }
+  waiting = unserved.map(applicant => keep_waiting(stock, applicant))
+  Plan { shipments, waiting, unshipped: stock.remaining() }
 }
 
 // Gives each applicant in turn a classroom from a shelf that's open to it, and returns the others.
@@ -67,11 +69,12 @@ fn ship(edit stock: Stock, applicant: Applicant, offer: Offer) -> Shipment {
   }
 }
 
-fn keep_waiting(applicant: Applicant) -> Waiting {
+fn keep_waiting(stock: Stock, applicant: Applicant) -> Waiting {
   Waiting {
     school: applicant.school.name,
     rank: applicant.rank,
     waiting_credit: applicant.school.waiting_credit,
     needs: applicant.needs,
+    lacks: shortfalls.shortfalls_of(stock, applicant),
   }
 }

@@ -1,6 +1,6 @@
 // Tries generated rounds against a search of every subset, which shares no code with the library.
 import ./classrooms { allocate }
-import ./plan { Item, Plan, Shipment }
+import ./plan { Item, Plan, Shipment, Shortfall }
 import ./request { Batch, Model, Request, School }
 import ./samples
 
@@ -165,4 +165,43 @@ test "the order of the request's lists makes no difference" (sites: Sites, gifts
   }
 
   expect allocate(backward) == allocate(request)
+}
+
+fn is_enough(school: School, plan: Plan, added: Shortfall) -> Bool {
+  var request = samples.request_for(
+    [School { ..school, available_watts: school.available_watts + added.watts }],
+    plan.unshipped + [samples.batch(added.computers, added.model)],
+  )
+  if added.watts_per_monitor is some(watts) {
+    request.models["new"] = Model { kind: :monitor, watts, connectors: [:vga, :hdmi] }
+    request.inventory.push(samples.batch(added.monitors, "new"))
+  }
+
+  allocate(request).waiting.is_empty()
+}
+
+test "what a school lacks would get it a classroom, and nothing less would" (
+  sites: Sites,
+  gifts: Gifts,
+) {
+  request = round_of(sites, gifts)
+  plan = allocate(request)
+  for entry in plan.waiting {
+    school = named(request, entry.school)
+    expect not entry.lacks.is_empty()
+    for lack in entry.lacks {
+      expect lack.computers + lack.monitors + lack.watts > 0 and is_enough(school, plan, lack)
+      if lack.computers > 0 {
+        expect not is_enough(school, plan, Shortfall { ..lack, computers: lack.computers - 1 })
+      }
+
+      if lack.monitors > 0 {
+        expect not is_enough(school, plan, Shortfall { ..lack, monitors: lack.monitors - 1 })
+      }
+
+      if lack.watts > 0 {
+        expect not is_enough(school, plan, Shortfall { ..lack, watts: lack.watts - 1 })
+      }
+    }
+  }
 }

@@ -24,4 +24,20 @@ pub data Shipment {
 
 pub data Item { serial: Text, model: Text, donor: Text }
 
-pub data Waiting { school: Text, rank: Int, waiting_credit: Int, needs: Needs }
+pub data Waiting {
+  school: Text,
+  rank: Int,
+  waiting_credit: Int,
+  needs: Needs,
+  lacks: List<Shortfall>,  // These are alternatives: making up any one of them is enough.
+}
+
+// What has to be added to the unshipped stock to give one school a classroom of `model`.
+pub data Shortfall {
+  model: Text,
+  computers: Int = 0,
+  computers_ruled_out: Int = 0,  // So many of those are in stock, but not for this school.
+  monitors: Int = 0,
+  watts_per_monitor: Int? = none,  // The most that each of those may draw.
+  watts: Int = 0,                  // The extra power that the school needs.
+}

@@ -22,6 +22,7 @@ pub data Shelf {
   computers: List<Size>,  // In the order that they should be used up.
   monitors: List<Size>,  // Those that plug into it, in the order that they should be used up.
   lightest_monitors: List<Size>,  // The same, from the fewest watts up.
+  thriftiest_monitor_watts: Positive?,  // Of the listed models that fit, whether in stock or not.
 }
 
 pub data Pick { lot: Size, count: Size }
@@ -46,6 +47,7 @@ pub fn Stock.new(request: Request) -> Stock {
   for name, model in request.models {
     if model.kind is :monitor { continue }
     is_low_power = model.watts <= request.policy.low_power_watts
+    fitting = request.models.values().filter(monitor => classroom.plugs_into(monitor, model))
     var shelf = Shelf {
       name,
       model,
@@ -53,6 +55,7 @@ pub fn Stock.new(request: Request) -> Stock {
       computers: [],
       monitors: [],
       lightest_monitors: [],
+      thriftiest_monitor_watts: fitting.map(monitor => monitor.watts).min(),
     }
 
     for at, lot in lots {

@@ -1,0 +1,65 @@
+import ./classrooms
+import ./request { Batch, Model, Policy, Request, School }
+import ./samples { batch, request_for, school }
+
+fn lacks_in(request: Request) -> List<Shortfall> { classrooms.allocate(request).waiting[0].lacks }
+
+fn lacks(waiting: School, inventory: [Batch]) -> List<Shortfall> {
+  lacks_in(request_for([waiting], inventory))
+}
+
+test "it names the model that's nearest to a classroom" {
+  expect lacks(school("a"), [batch(1, "laptop"), batch(2, "netbook")])
+    == [Shortfall { model: "netbook", computers: 1 }]
+}
+
+test "it says when a donor's conditions are in the way" {
+  expect lacks(school("a"), [batch(1, "laptop"), batch(9, "laptop", "northern")])
+    == [Shortfall { model: "laptop", computers: 2, computers_ruled_out: 2 }]
+}
+
+test "it says how much the missing monitors may draw" {
+  expect lacks(school("a", 400), [batch(3, "tower"), batch(1, "lcd")])
+    == [Shortfall { model: "tower", monitors: 2, watts_per_monitor: 35 }]
+}
+
+test "a school that's short of power can have thriftier equipment or more power" {
+  expect lacks(school("a", 100), [batch(3, "laptop")])
+    == [Shortfall { model: "netbook", computers: 3 }, Shortfall { model: "laptop", watts: 35 }]
+  expect lacks(school("a", 460), [batch(3, "tower"), batch(3, "crt")]) == [
+    Shortfall { model: "tower", monitors: 1, watts_per_monitor: 20 },
+    Shortfall { model: "tower", watts: 50 },
+  ]
+}
+
+test "a school with no power lacks both" {
+  expect lacks(school("a", 0), []) == [Shortfall { model: "netbook", computers: 3, watts: 45 }]
+}
+
+test "what other schools were sent doesn't count" {
+  request = request_for([school("a"), school("b")], [batch(4, "laptop")])
+  expect lacks_in(request) == [Shortfall { model: "laptop", computers: 2 }]
+}
+
+test "few listed models, or none" {
+  var request = Request { ..request_for([school("a", 300)], []), models: Map() }
+  expect lacks_in(request).is_empty()
+
+  request.models["box"] = Model { kind: :desktop, watts: 100, connectors: [:vga] }
+  expect lacks_in(request)
+    == [Shortfall { model: "box", computers: 3, monitors: 3, watts_per_monitor: 20, watts: 60 }]
+}
+
+test "the largest figures don't overflow" {
+  most = 1_000_000_000
+  request = Request {
+    ..request_for([School { ..school("a", 0), pupils: most, class_size: most }], []),
+    policy: Policy { pupils_per_seat: 1, seats_per_spare: 1 },
+    models: Map.of_pairs([
+      ("box", Model { kind: :desktop, watts: most, connectors: [:vga] }),
+      ("wall", Model { kind: :monitor, watts: most, connectors: [:vga] }),
+    ]),
+  }
+
+  expect lacks_in(request).map(lack => lack.watts) == [4 * most * most]
+}
