@@ -17,7 +17,7 @@ test "a report has packing lists, the waiting list and what's left" {
 
     WAITING
     #2 b: needs 2 seats and 1 spare, waiting credit 0
-      lacks 3 computers, for a set of laptop
+      lacks 3 monitors of up to 10 W, for a set of tower
 
     #3 c: needs 1 seat and 1 spare, waiting credit 0
       lacks 2 computers (donors' conditions rule out 1 in stock) and 30 W of power, for a set of netbook
@@ -29,8 +29,8 @@ test "a report has packing lists, the waiting list and what's left" {
     """
 }
 
-expect describe(Shortfall { model: "tower", monitors: 1, watts_per_monitor: 25 })
-  == "1 monitor of up to 25 W, for a set of tower"
+expect describe(Shortfall { model: "tower", computers: 1, monitors: 1, watts_per_monitor: 25 })
+  == "1 computer and 1 monitor of up to 25 W, for a set of tower"
 
 test "a second way to a classroom is shown as an alternative" {
   expect render(allocate(request_for([school("a", 100)], [batch(3, "laptop")])))

@@ -9,11 +9,15 @@ const typical_monitor_watts = 20
 // one that needs the least equipment. There's none only if no model of computer is listed.
 pub fn shortfalls_of(stock: Stock, applicant: Applicant) -> List<Shortfall> {
   ways = stock.shelves.flat_map(shelf => ways_to_complete(stock, shelf, applicant))
-  least_power = ways.min_by(way => (way.watts, way.computers + way.monitors)) else return []
-  least_equipment = ways.min_by(way => (way.computers + way.monitors, way.watts))
+
+  // In a tie, monitors are easier to find than computers.
+  least_power = ways.min_by(way => (way.watts, units_for(way), way.computers)) else return []
+  least_equipment = ways.min_by(way => (units_for(way), way.watts, way.computers))
     else panic("there's at least one way")
   if least_power == least_equipment { [least_power] } else { [least_power, least_equipment] }
 }
+
+fn units_for(way: Shortfall) -> Int { way.computers + way.monitors }
 
 fn ways_to_complete(stock: Stock, shelf: Shelf, applicant: Applicant) -> List<Shortfall> {
   wanted = applicant.needs.computers()

@@ -13,6 +13,11 @@ test "it names the model that's nearest to a classroom" {
     == [Shortfall { model: "netbook", computers: 1 }]
 }
 
+test "it asks for monitors before as many computers" {
+  expect lacks(school("a", 330), [batch(3, "tower")])
+    == [Shortfall { model: "tower", monitors: 3, watts_per_monitor: 10 }]
+}
+
 test "it says when a donor's conditions are in the way" {
   expect lacks(school("a"), [batch(1, "laptop"), batch(9, "laptop", "northern")])
     == [Shortfall { model: "laptop", computers: 2, computers_ruled_out: 2 }]
