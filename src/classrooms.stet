@@ -25,36 +25,70 @@ fn draw_up(request: Request) -> Plan {
   stock.save_for_solar(applicants)
   stock.arrange_by(offers.count_demand(stock, applicants))
 
-  // Solar sites have first call on low-power computers. Everything else goes by rank alone.
-  var shipments = List<Shipment>()
-  still_to_serve = serve(edit stock, edit shipments, applicants, (applicant, shelf) => {
-    applicant.school.supply is :solar and shelf.is_low_power
-  })
-
-  unserved = serve(edit stock, edit shipments, still_to_serve, (_, _) => true)
-
-  shipments.sort_by(shipment => shipment.rank)
-  waiting = unserved.map(applicant => keep_waiting(stock, applicant))
-  Plan { shipments, waiting, unshipped: stock.remaining() }
+  round = best_round(stock, applicants)
+  Plan {
+    shipments: round.shipments.sorted_by(shipment => shipment.rank),
+    waiting: round.unserved.map(applicant => keep_waiting(round.stock, applicant)),
+    unshipped: round.stock.remaining(),
+  }
 }
 
-// Gives each applicant in turn a classroom from a shelf that's open to it, and returns the others.
-fn serve(
-  edit stock: Stock,
-  edit shipments: List<Shipment>,
-  applicants: [Applicant],
-  is_open: fn(Applicant, Shelf) -> Bool,
-) -> List<Applicant> {
-  var unserved = List<Applicant>()
-  for applicant in applicants {
-    if offers.best_offer(stock, applicant, shelf => is_open(applicant, shelf)) is some(offer) {
-      shipments.push(ship(edit stock, applicant, offer))
-    } else {
-      unserved.push(applicant)
+// One attempt at sharing out the stock.
+data Round { stock: Stock, shipments: List<Shipment>, unserved: List<Applicant> }
+
+// A solar site with power to spare can take the only computers that a weaker site could run. So if
+// a site is left waiting, this also tries sending ordinary computers to the sites that can run
+// them, and keeps whichever round serves the neediest site that the other doesn't.
+fn best_round(stock: Stock, applicants: [Applicant]) -> Round {
+  sites = applicants.filter(applicant => applicant.school.supply is :solar)
+  usual = deal(stock, applicants, Set())
+  if usual.serves(sites).all(is_served => is_served) { return usual }
+
+  strong = sites.filter(
+    site => offers.best_offer(stock, site, shelf => not shelf.is_low_power) is not none
+  )
+  var yielding = Set.of(strong.map(site => site.rank))
+  while not yielding.is_empty() {
+    other = deal(stock, applicants, yielding)
+    stranded = Set.of(other.unserved.map(applicant => applicant.rank)).intersection(yielding)
+    if stranded.is_empty() {
+      return if other.serves(sites) > usual.serves(sites) { other } else { usual }
     }
+
+    // A site gives up its first call only if it's served without it.
+    yielding = yielding.difference(stranded)
   }
 
-  unserved
+  usual
+}
+
+// Solar sites have first call on low-power computers, unless their ranks are in `yielding`.
+// Everything else goes by rank alone.
+fn deal(stock: Stock, applicants: [Applicant], yielding: Set<Int>) -> Round {
+  var round = Round { stock, shipments: [], unserved: copy applicants }
+  round.serve((applicant, shelf) => {
+    shelf.is_low_power and applicant.school.supply is :solar and not yielding.has(applicant.rank)
+  })
+
+  round.serve((_, _) => true)
+  round
+}
+
+// Gives each unserved applicant in turn a classroom, if a shelf that's open to it has one.
+fn Round.serve(edit self, is_open: fn(Applicant, Shelf) -> Bool) {
+  in_line = replace(edit @unserved, [])
+  for applicant in take in_line {
+    if offers.best_offer(@stock, applicant, shelf => is_open(applicant, shelf)) is some(offer) {
+      @shipments.push(ship(edit @stock, applicant, offer))
+    } else {
+      @unserved.push(applicant)
+    }
+  }
+}
+
+fn Round.serves(self, applicants: [Applicant]) -> List<Bool> {
+  served = Set.of(@shipments.map(shipment => shipment.rank))
+  applicants.map(applicant => served.has(applicant.rank))
 }
 
 fn ship(edit stock: Stock, applicant: Applicant, offer: Offer) -> Shipment {

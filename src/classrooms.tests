@@ -107,3 +107,18 @@ test "a strong supply leaves thrifty computers and monitors for a weak one" {
     [batch(6, "tower"), batch(3, "lcd"), batch(3, "crt")],
   ) == "a: 3 open-tower, 3 open-crt; b: 3 open-tower, 3 open-lcd"
 }
+
+test "a strong solar site takes ordinary computers if that gets a weak one served" {
+  inventory = [batch(3, "netbook"), batch(3, "laptop")]
+  expect outcome([solar("a", 500), solar("b")], inventory) == "a: 3 open-laptop; b: 3 open-netbook"
+  expect outcome([solar("a", 500), solar("b"), school("c")], inventory)
+    == "a: 3 open-laptop; b: 3 open-netbook; c waits"
+}
+
+test "it keeps its first call if yielding would strand it, or would help no solar site" {
+  inventory = [batch(3, "netbook"), batch(3, "laptop")]
+  expect outcome([school("a"), solar("b", 500), solar("c")], inventory)
+    == "a: 3 open-laptop; b: 3 open-netbook; c waits"
+  expect outcome([solar("a", 500), school("b"), solar("c", 0)], inventory)
+    == "a: 3 open-netbook; b: 3 open-laptop; c waits"
+}
