@@ -1,4 +1,7 @@
 // What a classroom is made of, and who may have one.
+
+pub module
+
 import ./request { Condition, Model, Policy, School }
 
 pub type Units = Int where 1 <= it <= 2_000_000_000

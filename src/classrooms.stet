@@ -1,4 +1,7 @@
 // The library's entry point: shares donated computers among schools as whole classrooms.
+
+pub module
+
 import ./audit
 import ./offers { Offer }
 import ./plan { Plan, Shipment, Waiting }

@@ -1,4 +1,7 @@
 // The outcome of a round. Every school is in one of its two lists, which are in order of rank.
+
+pub module
+
 import json { Json }
 import ./classroom { Needs }
 import ./request { Batch }

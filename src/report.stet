@@ -1,4 +1,7 @@
 // Writes a plan for people: a packing list for each shipment, and then the waiting list.
+
+pub module
+
 import printf
 import ./plan { Item, Plan, Shipment, Shortfall, Waiting }
 

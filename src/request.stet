@@ -1,4 +1,7 @@
 // What the charity knows before a round of shipments: its stock, its donors and its schools.
+
+pub module
+
 import json { Json }
 import unicode
 
