@@ -21,3 +21,25 @@
 5. No shipment draws more power than its school has.
 6. No school waits while a classroom for it stays in the warehouse or goes to less needy schools,
    except that solar sites have first call on low-power computers.
+
+## Other rules
+- A school gets at most one classroom in a round. Its existing computers set its rank, but don't
+  count toward the classroom.
+- After need and credit, ties go to the school with more pupils, and then by name. The order of the
+  request's lists never matters.
+- A school that can't be served doesn't hold up those below it.
+- A classroom may mix donors, and models of monitor. Each spare desktop has a spare monitor.
+- A solar site's first call includes the monitors for its low-power desktops.
+- A solar site that can run ordinary computers gives up its first call only if it's served anyway,
+  and only in a round where that gets another solar site served.
+- A grid school gets low-power computers that a solar site on the list may have only as a last resort.
+- Otherwise a school gets what the fewest schools on the list could use, and then what draws the most.
+- What a school lacks is measured against the stock that's left, for that school alone, so two
+  schools may be counting on the same leftovers.
+- Up to two ways to a classroom are listed: the one that needs the least extra power, and the one
+  that needs the fewest machines. They may name a listed model that isn't in stock.
+- A missing monitor is taken to draw as little as the thriftiest listed model that fits, or 20 W if
+  none does.
+- Serial numbers or school names that differ only in case or surrounding spaces are refused as
+  repeats. Everything else is matched exactly, so a misspelled condition rules a school out.
+- No figure in a request may be over a billion, which keeps the arithmetic exact.
