@@ -2,14 +2,15 @@
 import ./classroom
 import ./plan { Item, Plan, Shipment }
 import ./promises
-import ./request { Request, School }
+import ./request { Batch, Request, School }
 
 pub fn passes(request: Request, plan: Plan) -> Bool {
   claim if result { promises.are_kept(request, plan) }
 
   items = plan.shipments.flat_map(shipment => shipment.computers + shipment.monitors)
+    + items_in(plan.unshipped)
   has_no_repeats(items)
-    and are_in_inventory(request, items)
+    and have_same_items(items, items_in(request.inventory))
     and suit_their_schools(request, plan.shipments)
     and lists_everyone(request, plan)
 }
@@ -25,19 +26,27 @@ fn has_no_repeats(items: [Item]) -> Bool {
   true
 }
 
-fn are_in_inventory(request: Request, items: [Item]) -> Bool {
-  claim if result {
-    every item in items { promises.is_in_inventory(request, item) }
-  }
+fn have_same_items(listed: [Item], owned: [Item]) -> Bool {
+  claim if result { promises.have_same_items(listed, owned) }
 
-  var owned = Set<Item>()
-  for batch in request.inventory {
-    for serial in batch.serials {
-      _ = owned.add(Item { serial, model: batch.model, donor: batch.donor })
+  var missing = Set.of(owned)
+  for at, item in listed {
+    invariant every other: Item {
+      missing.has(other) == (owned.has(other) and not listed[..at].has(other))
     }
+
+    if not missing.swap_remove(item) { return false }
   }
 
-  items.all(item => owned.has(item))
+  missing.is_empty()
+}
+
+fn items_in(batches: [Batch]) -> List<Item> {
+  claim result == promises.items_in(batches)
+
+  batches.flat_map(batch => {
+    batch.serials.map(serial => Item { serial, model: batch.model, donor: batch.donor })
+  })
 }
 
 fn suit_their_schools(request: Request, shipments: [Shipment]) -> Bool {

@@ -14,6 +14,36 @@ fn shipment_to(name: Str, first: Int) -> Shipment {
   Shipment { school: name, rank: 1, seats: 1, spares: 1, watts: 60, computers, monitors }
 }
 
+fn sample_request() -> Request {
+  schools = [school("a", 200, 2), school("b", 200, 2), School { ..school("c"), waiting_credit: 3 }]
+  others = [batch(1, "mini", "northern"), batch(1, "netbook"), batch(1, "lcd"), batch(2, "tower")]
+  request_for(schools, [batch(4, "mini"), batch(4, "led")] + others)
+}
+
+// Lists whatever isn't shipped as unshipped, so that the books can't be what gives a slip away.
+fn Plan.restock(edit self, request: Request) {
+  shipped = @shipments.flat_map(sent => sent.computers + sent.monitors).map(sent => sent.serial)
+  @unshipped = request.inventory.map(gift => {
+    Batch { ..gift, serials: gift.serials.filter(serial => not shipped.has(serial)) }
+  })
+
+  @unshipped.retain(left => not left.serials.is_empty())
+}
+
+fn sound_plan() -> Plan {
+  needs = Needs { seats: 2, spares: 1 }
+  var plan = Plan {
+    shipments: [shipment_to("a", 1), Shipment { ..shipment_to("b", 3), rank: 2 }],
+    waiting: [Waiting { school: "c", rank: 3, waiting_credit: 3, needs, lacks: [] }],
+    unshipped: [],
+  }
+
+  plan.restock(sample_request())
+  plan
+}
+
+expect passes(sample_request(), sound_plan())
+
 // Each slip breaks just one promise.
 type Slip =
   | serial_twice
@@ -21,6 +51,7 @@ type Slip =
   | donor_ignored
   | donor_relabeled
   | no_spare
+  | spare_not_packed
   | mixed_models
   | monitor_missing
   | wrong_connector
@@ -30,26 +61,8 @@ type Slip =
   | school_dropped
   | credit_lost
 
-test "a sound plan passes, and each slip is caught" {
-  schools = [school("a", 200, 2), school("b", 200, 2), School { ..school("c"), waiting_credit: 3 }]
-  others = [batch(1, "mini", "northern"), batch(1, "netbook"), batch(1, "lcd"), batch(2, "tower")]
-  request = request_for(schools, [batch(4, "mini"), batch(4, "led")] + others)
-  var plan = Plan {
-    shipments: [shipment_to("a", 1), shipment_to("b", 3)],
-    waiting: [
-      Waiting {
-        school: "c",
-        rank: 3,
-        waiting_credit: 3,
-        needs: Needs { seats: 2, spares: 1 },
-        lacks: [],
-      },
-    ],
-    unshipped: [],
-  }
-
-  expect passes(request, plan)
-
+test "each slip is caught" {
+  var plan = sound_plan()
   edit sent = plan.shipments[0]
   match each(Slip.all) {
     :serial_twice => sent.monitors[1] = item(3, "led")
@@ -61,6 +74,7 @@ test "a sound plan passes, and each slip is caught" {
       sent.monitors.truncate(1)
       sent = Shipment { ..sent, spares: 0, watts: 30 }
     }
+    :spare_not_packed => sent = Shipment { ..sent, computers: [item(1, "mini")], watts: 40 }
     :mixed_models => sent = Shipment {
       ..sent,
       computers: [item(1, "mini"), item(1, "netbook")],
@@ -79,5 +93,25 @@ test "a sound plan passes, and each slip is caught" {
     :credit_lost => plan.waiting[0].waiting_credit = 0
   }
 
-  expect not passes(request, plan)
+  plan.restock(sample_request())
+  expect not passes(sample_request(), plan)
+}
+
+type StockSlip = also_shipped | in_place_of_another | twice | lost | invented | freed | remodeled
+
+test "each slip in what's unshipped is caught" {
+  var plan = sound_plan()
+  edit left = plan.unshipped
+  expect left[0] == batch(1, "mini", "northern")
+  match each(StockSlip.all) {
+    :also_shipped => left.push(batch(1, "mini"))
+    :in_place_of_another => left[0] = batch(1, "mini")
+    :twice => left.push(batch(1, "mini", "northern"))
+    :lost => left[0].serials.clear()
+    :invented => left[0].serials.push("new")
+    :freed => left[0].donor = "open"
+    :remodeled => left[0].model = "tower"
+  }
+
+  expect not passes(sample_request(), plan)
 }

@@ -1,35 +1,40 @@
 // What every plan promises, in terms of the request alone. Nothing here runs, and nothing here
 // calls the code that it judges.
 import ./plan { Item, Plan, Shipment }
-import ./request { Condition, Request, School }
+import ./request { Batch, Condition, Request, School }
 
 pub spec fn are_kept(request: Request, plan: Plan) -> Bool {
-  no_serial_ships_twice(plan)
-    and ships_only_what_we_have(request, plan)
+  no_serial_is_listed_twice(plan)
+    and lists_just_what_we_have(request, plan)
     and (every shipment in plan.shipments {
       any school in request.schools { suits(request, school, shipment) }
     })
     and nobody_is_dropped(request, plan)
 }
 
-pub spec fn no_serial_ships_twice(plan: Plan) -> Bool {
-  shipped_items(plan).all_distinct(item => item.serial)
+// This covers what's unshipped too, since that's the next round's inventory.
+pub spec fn no_serial_is_listed_twice(plan: Plan) -> Bool {
+  listed_items(plan).all_distinct(item => item.serial)
 }
 
-pub spec fn ships_only_what_we_have(request: Request, plan: Plan) -> Bool {
-  every item in shipped_items(plan) { is_in_inventory(request, item) }
+pub spec fn lists_just_what_we_have(request: Request, plan: Plan) -> Bool {
+  have_same_items(listed_items(plan), items_in(request.inventory))
 }
+
+pub spec fn have_same_items(a: [Item], b: [Item]) -> Bool {
+  (every item in a { b.has(item) }) and every item in b { a.has(item) }
+}
+
+pub spec fn listed_items(plan: Plan) -> [Item] { shipped_items(plan) + items_in(plan.unshipped) }
 
 pub spec fn shipped_items(plan: Plan) -> [Item] {
   plan.shipments.flat_map(shipment => shipment.computers + shipment.monitors)
 }
 
-pub spec fn is_in_inventory(request: Request, item: Item) -> Bool {
-  any batch in request.inventory {
-    batch.model == item.model
-      and batch.donor == item.donor
-      and any serial in batch.serials { serial == item.serial }
-  }
+pub spec fn items_in(batches: [Batch]) -> [Item] {
+  batches.flat_map(batch => {
+    batch.serials.map(serial => Item { serial, model: batch.model, donor: batch.donor })
+  })
 }
 
 pub spec fn suits(request: Request, school: School, shipment: Shipment) -> Bool {
@@ -95,4 +100,19 @@ pub spec fn nobody_is_dropped(request: Request, plan: Plan) -> Bool {
           entry.school == school.name and entry.waiting_credit == school.waiting_credit
         }
     }
+}
+
+// If a round starts from what the last one left, it can't ship a machine that has already gone.
+pub proof fn no_serial_ships_in_two_rounds(
+  request: Request,
+  plan: Plan,
+  next_request: Request,
+  next_plan: Plan,
+) {
+  require are_kept(request, plan), are_kept(next_request, next_plan)
+  require next_request.inventory == plan.unshipped
+
+  claim every gone in shipped_items(plan) {
+    every item in shipped_items(next_plan) { item.serial != gone.serial }
+  }
 }
