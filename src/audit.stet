@@ -5,6 +5,7 @@ import ./promises
 import ./request { Batch, Request, School }
 
 pub fn passes(request: Request, plan: Plan) -> Bool {
+  proved require promises.names_are_distinct(request)
   claim if result { promises.are_kept(request, plan) }
 
   items = plan.shipments.flat_map(shipment => shipment.computers + shipment.monitors)

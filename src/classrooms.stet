@@ -13,6 +13,7 @@ import ./stock { Applicant, Shelf, Stock }
 
 // Gives each school at most one classroom, starting with the neediest.
 pub fn allocate(request: Request) -> Plan fails Mistake {
+  claim succeeds == promises.is_valid(request)
   claim if succeeds { promises.are_kept(request, result) }
 
   request.validate()

@@ -19,6 +19,7 @@ fn outcome(schools: [School], inventory: [Batch]) -> Text {
 expect outcome([], []) == ""
 expect outcome([school("a")], []) == "a waits"
 expect outcome([school("a")], [batch(3, "slab")]) fails :unknown_model("slab")
+expect outcome([school("a", 0), school("a")], [batch(3, "laptop")]) fails :repeated_school("a")
 
 test "the neediest school is served, and the other keeps its credit" {
   equipped = School { ..school("a"), working_computers: 9, waiting_credit: 4 }

@@ -28,6 +28,8 @@ test "a mistake in the request is named, and nothing is planned" with scenarios 
   (before, after, message) = each(
     (`"M2"`, `"d1"`, `the serial number "d1" is listed twice`),
     (`"Northbank": [`, `"Nbank": [`, `the inventory's donor "Northbank" isn't listed under donors`),
+    (`"Lakeside"`, `"HILLTOP"`, `the school "HILLTOP" is listed twice`),
+    (`"Dell E190": `, `"E190": `, `the inventory's model "Dell E190" isn't listed under models`),
     ("2000", "-1", `"schools[0].available_watts": must be 0 to 1000000000`),
   )
   with_tool(() => {

@@ -1,7 +1,19 @@
 // What every plan promises, in terms of the request alone. Nothing here runs, and nothing here
 // calls the code that it judges.
+import unicode
 import ./plan { Item, Plan, Shipment }
-import ./request { Batch, Condition, Request, School }
+import ./request { Batch, Condition, Name, Request, School }
+
+// A request gets a plan just when this holds. Names are compared by key, whatever their case.
+pub spec fn is_valid(request: Request) -> Bool {
+  (every batch in request.inventory {
+    request.models.has(batch.model) and request.donors.has(batch.donor)
+  })
+    and serials_in(request.inventory).all_distinct(serial => unicode.name_key(serial))
+    and request.schools.all_distinct(school => unicode.name_key(school.name))
+}
+
+pub spec fn serials_in(batches: [Batch]) -> [Name] { batches.flat_map(batch => batch.serials) }
 
 pub spec fn are_kept(request: Request, plan: Plan) -> Bool {
   no_serial_is_listed_twice(plan)
@@ -9,7 +21,13 @@ pub spec fn are_kept(request: Request, plan: Plan) -> Bool {
     and (every shipment in plan.shipments {
       any school in request.schools { suits(request, school, shipment) }
     })
+    and names_are_distinct(request)
     and nobody_is_dropped(request, plan)
+}
+
+// A plan knows a school by its name, so a namesake's power or region could excuse a shipment.
+pub spec fn names_are_distinct(request: Request) -> Bool {
+  request.schools.all_distinct(school => school.name)
 }
 
 // This covers what's unshipped too, since that's the next round's inventory.

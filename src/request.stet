@@ -4,6 +4,7 @@ pub module
 
 import json { Json }
 import unicode
+import ./promises
 
 // The cap is far above any real figure. It keeps a count times a wattage exact in 64 bits.
 pub type Amount = Int where 0 <= it <= 1_000_000_000
@@ -77,11 +78,21 @@ pub Mistake is Shown {
 // Repeats are found whatever their case or the spaces around them, since "ab1" and "AB1 " are one
 // machine that was typed in twice.
 pub fn Request.validate(self) fails Mistake {
+  claim succeeds == promises.is_valid(self)
+
   var serials = Set<Text>()
-  for batch in @inventory {
+  for at, batch in @inventory {
+    invariant every done in @inventory[..at] { @models.has(done.model) and @donors.has(done.donor) }
+    invariant has_a_key_for_each(serials, promises.serials_in(@inventory[..at]))
+
     if not @models.has(batch.model) { fail :unknown_model(batch.model) }
     if not @donors.has(batch.donor) { fail :unknown_donor(batch.donor) }
-    for serial in batch.serials {
+    spec earlier = promises.serials_in(@inventory[..at])
+    prove (earlier + batch.serials).is_prefix_of(promises.serials_in(@inventory))
+    for position, serial in batch.serials {
+      invariant has_a_key_for_each(serials, earlier + batch.serials[..position])
+
+      prove promises.serials_in(@inventory)[earlier.size + position] == serial
       if not serials.add(unicode.name_key(serial)) { fail :repeated_serial(serial) }
     }
   }
@@ -90,4 +101,12 @@ pub fn Request.validate(self) fails Mistake {
   for school in @schools {
     if not names.add(unicode.name_key(school.name)) { fail :repeated_school(school.name) }
   }
+}
+
+spec fn has_a_key_for_each(keys: Set<Text>, names: [Name]) -> Bool {
+  names.all_distinct(name => unicode.name_key(name))
+    and (every name in names { keys.has(unicode.name_key(name)) })
+    and every key in keys {
+      any name in names { unicode.name_key(name) == key }
+    }
 }

@@ -51,3 +51,12 @@ test "a serial number or a school can't be listed twice, however it's typed" {
     "hill "
   )
 }
+
+test "an accent counts, but how it was typed doesn't" {
+  expect request_for([school("École"), school("Ecole")], []).validate() succeeds
+
+  in_two_parts = "E\u{301}cole"
+  expect request_for([school("École"), school(in_two_parts)], []).validate() fails :repeated_school(
+    _
+  )
+}
