@@ -2,6 +2,7 @@
 import ./classroom
 import ./plan { Item, Plan, Shipment }
 import ./promises
+import ./ranking
 import ./request { Batch, Request, School }
 
 pub fn passes(request: Request, plan: Plan) -> Bool {
@@ -14,6 +15,7 @@ pub fn passes(request: Request, plan: Plan) -> Bool {
     and have_same_items(items, items_in(request.inventory))
     and suit_their_schools(request, plan.shipments)
     and lists_everyone(request, plan)
+    and ranks_follow_need(request, plan)
 }
 
 fn has_no_repeats(items: [Item]) -> Bool {
@@ -114,4 +116,27 @@ fn lists_everyone(request: Request, plan: Plan) -> Bool {
     and request.schools.all(school => {
       served.has(school.name) or waiting.has((school.name, school.waiting_credit))
     })
+}
+
+fn ranks_follow_need(request: Request, plan: Plan) -> Bool {
+  proved require promises.names_are_distinct(request)
+  claim if result { promises.ranks_follow_need(request, plan) }
+
+  ranked = ranking.rank(request.schools)
+  plan.shipments.all(shipment => has_rank(ranked, shipment.school, shipment.rank))
+    and plan.waiting.all(entry => has_rank(ranked, entry.school, entry.rank))
+    and are_rising(plan.shipments.map(shipment => shipment.rank))
+    and are_rising(plan.waiting.map(entry => entry.rank))
+}
+
+fn has_rank(ranked: [School], name: Str, rank: Int) -> Bool {
+  1 <= rank <= ranked.size and ranked[rank - 1].name == name
+}
+
+fn are_rising(ranks: [Int]) -> Bool {
+  for at in 1..ranks.size {
+    if ranks[at - 1] >= ranks[at] { return false }
+  }
+
+  true
 }

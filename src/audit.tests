@@ -15,7 +15,8 @@ fn shipment_to(name: Str, first: Int) -> Shipment {
 }
 
 fn sample_request() -> Request {
-  schools = [school("a", 200, 2), school("b", 200, 2), School { ..school("c"), waiting_credit: 3 }]
+  equipped = School { ..school("c"), working_computers: 1, waiting_credit: 3 }
+  schools = [school("a", 200, 2), school("b", 200, 2), equipped]
   others = [batch(1, "mini", "northern"), batch(1, "netbook"), batch(1, "lcd"), batch(2, "tower")]
   request_for(schools, [batch(4, "mini"), batch(4, "led")] + others)
 }
@@ -111,6 +112,25 @@ test "each slip in what's unshipped is caught" {
     :invented => left[0].serials.push("new")
     :freed => left[0].donor = "open"
     :remodeled => left[0].model = "tower"
+  }
+
+  expect not passes(sample_request(), plan)
+}
+
+type RankSlip = swapped | waiting_swapped | shared | zero | too_large | out_of_order
+
+test "each slip in the ranks is caught" {
+  var plan = sound_plan()
+  match each(RankSlip.all) {
+    :swapped => {
+      plan.shipments[0].school = "b"
+      plan.shipments[1].school = "a"
+    }
+    :waiting_swapped => swap(edit plan.shipments[1].rank, edit plan.waiting[0].rank)
+    :shared => plan.waiting[0].rank = 2
+    :zero => plan.shipments[0].rank = 0
+    :too_large => plan.waiting[0].rank = 4
+    :out_of_order => plan.shipments.reverse()
   }
 
   expect not passes(sample_request(), plan)

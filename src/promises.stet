@@ -23,6 +23,7 @@ pub spec fn are_kept(request: Request, plan: Plan) -> Bool {
     })
     and names_are_distinct(request)
     and nobody_is_dropped(request, plan)
+    and ranks_follow_need(request, plan)
 }
 
 // A plan knows a school by its name, so a namesake's power or region could excuse a shipment.
@@ -118,6 +119,37 @@ pub spec fn nobody_is_dropped(request: Request, plan: Plan) -> Bool {
           entry.school == school.name and entry.waiting_credit == school.waiting_credit
         }
     }
+}
+
+// Each school's rank counts those that come before it, and both lists are in order of rank.
+pub spec fn ranks_follow_need(request: Request, plan: Plan) -> Bool {
+  (every shipment in plan.shipments { has_rank(request, shipment.school, shipment.rank) })
+    and (every entry in plan.waiting { has_rank(request, entry.school, entry.rank) })
+    and (every at in 1..plan.shipments.size {
+      plan.shipments[at - 1].rank < plan.shipments[at].rank
+    })
+    and every at in 1..plan.waiting.size { plan.waiting[at - 1].rank < plan.waiting[at].rank }
+}
+
+pub spec fn has_rank(request: Request, name: Str, rank: Int) -> Bool {
+  any school in request.schools {
+    school.name == name and rank == rank_of(request.schools, school)
+  }
+}
+
+pub spec fn rank_of(schools: [School], school: School) -> Int {
+  1 + schools.count(other => comes_before(other, school))
+}
+
+pub spec fn comes_before(a: School, b: School) -> Bool {
+  if is_needier(a, b) or is_needier(b, a) { return is_needier(a, b) }
+  (-a.waiting_credit, -a.pupils, a.name) < (-b.waiting_credit, -b.pupils, b.name)
+}
+
+// True if `a` has more pupils per working computer than `b`. The fractions are cross-multiplied, so
+// nothing is rounded, and schools with no working computer tie with each other at the top.
+pub spec fn is_needier(a: School, b: School) -> Bool {
+  a.pupils * b.working_computers > b.pupils * a.working_computers
 }
 
 // If a round starts from what the last one left, it can't ship a machine that has already gone.

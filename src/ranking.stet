@@ -1,11 +1,6 @@
 // The order in which schools are served.
+import ./promises { comes_before, is_needier, rank_of }
 import ./request { School }
-
-// True if `a` has more pupils per working computer than `b`. The fractions are cross-multiplied, so
-// nothing is rounded, and schools with no working computer tie with each other at the top.
-spec fn is_needier(a: School, b: School) -> Bool {
-  a.pupils * b.working_computers > b.pupils * a.working_computers
-}
 
 spec fn has_priority(a: School, b: School) -> Bool {
   is_needier(a, b) or (not is_needier(b, a) and a.waiting_credit > b.waiting_credit)
@@ -18,9 +13,39 @@ pub fn rank(schools: [School]) -> List<School> {
     every earlier in 0..later { not has_priority(result[later], result[earlier]) }
   }
 
+  claim if schools.all_distinct(school => school.name) {
+    every at, school in result { rank_of(schools, school) == at + 1 }
+  }
+
   var ranked = copy schools
   ranked.sort_with(goes_first)
+  prove if schools.all_distinct(school => school.name) {
+    every at in 0..ranked.size { rank_of(schools, ranked[at]) == at + 1 }
+  } by {
+    permutation_distinct(ranked, schools, school => school.name)
+    prove every later in 0..ranked.size {
+      every earlier in 0..later { comes_before(ranked[earlier], ranked[later]) }
+    }
+
+    prove every at in 0..ranked.size { rank_of(schools, ranked[at]) == at + 1 } by {
+      position_gives_rank(schools, ranked, at)
+    }
+  }
+
   ranked
+}
+
+proof fn position_gives_rank(schools: [School], ranked: [School], at: Int) {
+  require is_permutation(ranked, schools), 0 <= at < ranked.size
+  require every later in 0..ranked.size {
+    every earlier in 0..later { comes_before(ranked[earlier], ranked[later]) }
+  }
+
+  claim rank_of(schools, ranked[at]) == at + 1
+
+  prove ranked[..at].count(other => comes_before(other, ranked[at])) == at
+  prove ranked[at..].count(other => comes_before(other, ranked[at])) == 0
+  prove ranked.count(other => comes_before(other, ranked[at])) == at
 }
 
 fn goes_first(a: School, b: School) -> Bool {
