@@ -1,6 +1,6 @@
 // Checks a finished plan against the promises, so that the search can change without risking them.
 import ./classroom
-import ./plan { Item, Plan, Shipment }
+import ./plan { Item, Plan, Shipment, Waiting }
 import ./promises
 import ./ranking
 import ./request { Batch, Request, School }
@@ -11,9 +11,11 @@ pub fn passes(request: Request, plan: Plan) -> Bool {
 
   items = plan.shipments.flat_map(shipment => shipment.computers + shipment.monitors)
     + items_in(plan.unshipped)
+  ranked = ranking.rank(request.schools)
   has_no_repeats(items)
     and have_same_items(items, items_in(request.inventory))
-    and suit_their_schools(request, plan.shipments)
+    and suit_their_schools(request, ranked, plan.shipments)
+    and describe_their_schools(request, ranked, plan.waiting)
     and lists_everyone(request, plan)
     and ranks_follow_need(request, plan)
 }
@@ -52,19 +54,35 @@ fn items_in(batches: [Batch]) -> List<Item> {
   })
 }
 
-fn suit_their_schools(request: Request, shipments: [Shipment]) -> Bool {
+fn suit_their_schools(request: Request, ranked: [School], shipments: [Shipment]) -> Bool {
   claim if result {
     every shipment in shipments {
-      any school in request.schools { promises.suits(request, school, shipment) }
+      any school in ranked { promises.suits(request, school, shipment) }
     }
   }
 
-  shipments.all(shipment => request.schools.any(school => {
-    school.name == shipment.school
-      and donors_agree(request, school, shipment)
+  shipments.all(shipment => {
+    if not has_rank(ranked, shipment.school, shipment.rank) { return false }
+    school = ranked[shipment.rank - 1]
+    donors_agree(request, school, shipment)
       and is_classroom(request, school, shipment)
       and is_within_power(request, school, shipment)
-  }))
+  })
+}
+
+fn describe_their_schools(request: Request, ranked: [School], waiting: [Waiting]) -> Bool {
+  claim if result {
+    every entry in waiting {
+      any school in ranked { promises.describes(request, school, entry) }
+    }
+  }
+
+  waiting.all(entry => {
+    if not has_rank(ranked, entry.school, entry.rank) { return false }
+    school = ranked[entry.rank - 1]
+    entry.waiting_credit == school.waiting_credit
+      and entry.needs == classroom.needs_of(school, request.policy)
+  })
 }
 
 fn donors_agree(request: Request, school: School, shipment: Shipment) -> Bool {

@@ -61,6 +61,7 @@ type Slip =
   | unknown_school
   | school_dropped
   | credit_lost
+  | needs_overstated
 
 test "each slip is caught" {
   var plan = sound_plan()
@@ -92,6 +93,7 @@ test "each slip is caught" {
     :unknown_school => sent.school = "z"
     :school_dropped => plan.waiting.clear()
     :credit_lost => plan.waiting[0].waiting_credit = 0
+    :needs_overstated => plan.waiting[0].needs = Needs { seats: 3, spares: 1 }
   }
 
   plan.restock(sample_request())

@@ -1,8 +1,8 @@
 // What every plan promises, in terms of the request alone. Nothing here runs, and nothing here
 // calls the code that it judges.
 import unicode
-import ./plan { Item, Plan, Shipment }
-import ./request { Batch, Condition, Name, Request, School }
+import ./plan { Item, Plan, Shipment, Waiting }
+import ./request { Batch, Condition, Name, Policy, Request, School }
 
 // A request gets a plan just when this holds. Names are compared by key, whatever their case.
 pub spec fn is_valid(request: Request) -> Bool {
@@ -20,6 +20,9 @@ pub spec fn are_kept(request: Request, plan: Plan) -> Bool {
     and lists_just_what_we_have(request, plan)
     and (every shipment in plan.shipments {
       any school in request.schools { suits(request, school, shipment) }
+    })
+    and (every entry in plan.waiting {
+      any school in request.schools { describes(request, school, entry) }
     })
     and names_are_distinct(request)
     and nobody_is_dropped(request, plan)
@@ -79,12 +82,16 @@ spec fn meets(school: School, condition: Condition) -> Bool {
 }
 
 pub spec fn is_classroom(request: Request, school: School, shipment: Shipment) -> Bool {
-  shipment.seats * request.policy.pupils_per_seat >= school.class_size
-    and shipment.spares * request.policy.seats_per_spare >= shipment.seats
+  are_just_enough(request.policy, school, shipment.seats, shipment.spares)
     and shipment.computers.size == shipment.seats + shipment.spares
     and every computer in shipment.computers {
       computer.model == shipment.computers[0].model and has_screen(request, computer, shipment)
     }
+}
+
+spec fn are_just_enough(policy: Policy, school: School, seats: Int, spares: Int) -> Bool {
+  (seats - 1) * policy.pupils_per_seat < school.class_size <= seats * policy.pupils_per_seat
+    and (spares - 1) * policy.seats_per_spare < seats <= spares * policy.seats_per_spare
 }
 
 spec fn has_screen(request: Request, computer: Item, shipment: Shipment) -> Bool {
@@ -109,6 +116,12 @@ pub spec fn is_within_power(request: Request, school: School, shipment: Shipment
 // `is_classroom` rules out an unknown model.
 pub spec fn draw(request: Request, item: Item) -> Int {
   if request.models.get(item.model) is some(model) { model.watts } else { 0 }
+}
+
+pub spec fn describes(request: Request, school: School, entry: Waiting) -> Bool {
+  entry.school == school.name
+    and entry.waiting_credit == school.waiting_credit
+    and are_just_enough(request.policy, school, entry.needs.seats, entry.needs.spares)
 }
 
 pub spec fn nobody_is_dropped(request: Request, plan: Plan) -> Bool {
@@ -165,4 +178,15 @@ pub proof fn no_serial_ships_in_two_rounds(
   claim every gone in shipped_items(plan) {
     every item in shipped_items(next_plan) { item.serial != gone.serial }
   }
+}
+
+// No school gets two classrooms, or is both served and left waiting.
+pub proof fn each_school_is_listed_once(request: Request, plan: Plan) {
+  require are_kept(request, plan)
+
+  spec names = plan.shipments.map(sent => sent.school) + plan.waiting.map(entry => entry.school)
+  claim names.all_distinct(name => name)
+  claim every school in request.schools { names.has(school.name) }
+
+  pigeonhole(request.schools, school => school.name, names)
 }
