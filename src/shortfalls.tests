@@ -1,5 +1,8 @@
 import ./classrooms
+import ./plain
+import ./plan { Item }
 import ./request { Batch, Model, Policy, Request, School }
+import ./rounds { Rounds }
 import ./samples { batch, request_for, school }
 
 fn lacks_in(request: Request) -> List<Shortfall> { classrooms.allocate(request).waiting[0].lacks }
@@ -67,4 +70,54 @@ test "the largest figures don't overflow" {
   }
 
   expect lacks_in(request).map(lack => lack.watts) == [4 * most * most]
+}
+
+// Tries each model, and for a desktop, each number of the monitors in stock.
+fn every_way(request: Request, waiting: School, left: [Item]) -> List<Shortfall> {
+  count = plain.computers_for(request, waiting)
+  allowed = left.filter(item => plain.may_have(request, waiting, item))
+  var ways = List<Shortfall>()
+  for name, model in request.models {
+    computers = max(0, count - allowed.count(item => item.model == name))
+    with_no_conditions = max(0, count - left.count(item => item.model == name))
+    way = Shortfall { model: name, computers, computers_ruled_out: computers - with_no_conditions }
+    power = waiting.available_watts - count * model.watts
+    if model.kind is :laptop { ways.push(Shortfall { ..way, watts: max(0, -power) }) }
+    if model.kind is not :desktop { continue }
+
+    screens = plain.screen_watts(request, model, allowed)
+    for kept in 0..=min(count, screens.size) {
+      monitors = count - kept
+      for_new = power - screens[..kept].sum()
+      watts = max(0, monitors * plain.missing_monitor(request, model).watts - for_new)
+      watts_per_monitor: Int? = if monitors > 0 { (for_new + watts) / monitors } else { none }
+      ways.push(Shortfall { ..way, monitors, watts_per_monitor, watts })
+    }
+  }
+
+  ways
+}
+
+fn power_first(way: Shortfall) -> (Int, Int, Int) {
+  (way.watts, way.computers + way.monitors, way.computers)
+}
+
+fn machines_first(way: Shortfall) -> (Int, Int, Int) {
+  (way.computers + way.monitors, way.watts, way.computers)
+}
+
+test "the ways listed need the least extra power, and the fewest machines" (drawn: Rounds) {
+  for request in drawn.requests() {
+    plan = classrooms.allocate(request)
+    for entry in plan.waiting {
+      ways = every_way(request, plain.named(request, entry.school), plain.items_in(plan.unshipped))
+      expect entry.lacks.all(lack => ways.has(lack))
+      expect power_first(entry.lacks[0]) == ways.map(power_first).min()
+
+      // There's a second way just when it saves machines.
+      fewest = ways.map(machines_first).min()
+      expect entry.lacks.size == if machines_first(entry.lacks[0]) == fewest { 1 } else { 2 }
+      expect entry.lacks.last().map(machines_first) == fewest
+    }
+  }
 }
