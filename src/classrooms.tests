@@ -1,4 +1,7 @@
+import random
+import ./plain
 import ./request { Batch, Policy, School }
+import ./rounds { Rounds }
 import ./samples { batch, request_for, school, solar }
 
 // Sums up a plan as "a: 3 open-tower, 3 open-lcd; b waits".
@@ -122,4 +125,92 @@ test "it keeps its first call if yielding would strand it, or would help no sola
     == "a: 3 open-laptop; b: 3 open-netbook; c waits"
   expect outcome([solar("a", 500), school("b"), solar("c", 0)], inventory)
     == "a: 3 open-netbook; b: 3 open-laptop; c waits"
+}
+
+test "one site yields, though another that would be stranded keeps its first call" {
+  north = School { ..solar("c", 500), region: "North" }
+  expect outcome(
+    [school("a", class_size: 6), solar("b", 500), north, solar("d")],
+    [batch(4, "laptop"), batch(3, "laptop", "northern"), batch(6, "netbook")],
+  ) == "a: 4 open-laptop; b: 3 open-netbook; c: 3 northern-laptop; d: 3 open-netbook"
+}
+
+test "the site that's helped may be a strong one, which gets the monitors that are freed" {
+  expect outcome(
+    [solar("a", 500), solar("b", 500, class_size: 6)],
+    [batch(3, "mini"), batch(3, "laptop"), batch(4, "tower"), batch(4, "led")],
+  ) == "a: 3 open-laptop; b: 4 open-tower, 4 open-led"
+}
+
+test "a site yields for a needier one than the site that then has to wait" {
+  expect outcome(
+    [solar("a", 500), solar("b", class_size: 6), solar("c", class_size: 2)],
+    [batch(5, "netbook"), batch(3, "laptop")],
+  ) == "a: 3 open-laptop; b: 4 open-netbook; c waits"
+}
+
+// What would be shipped and left if just these sites gave up their first call.
+fn plan_if_yielding(request: Request, sites: [Text]) -> Plan {
+  applicants = request.schools
+    .map(listed => Applicant.new(request, listed, plain.rank_of(request, listed.name)))
+    .sorted_by(applicant => applicant.rank)
+  var stock = Stock.new(request)
+  stock.save_for_solar(applicants)
+  stock.arrange_by(offers.count_demand(stock, applicants))
+
+  round = deal(stock, applicants, Set.of(sites.map(site => plain.rank_of(request, site))))
+  shipments = round.shipments.sorted_by(sent => sent.rank)
+  Plan { shipments, waiting: [], unshipped: round.stock.remaining() }
+}
+
+fn is_served(plan: Plan, name: Str) -> Bool { plan.shipments.any(sent => sent.school == name) }
+
+fn gave_up_first_call(request: Request, plan: Plan, name: Str) -> Bool {
+  plain.could_call_first(request, plan, name)
+    and not plan.shipments.any(sent => sent.school == name and plain.had_first_call(request, sent))
+}
+
+// True if the neediest site that only one of the plans serves is served by `plan`.
+fn is_better(plan: Plan, other: Plan, sites: [Text]) -> Bool {
+  sites.first_where(site => is_served(plan, site) != is_served(other, site)) is some(neediest)
+    and is_served(plan, neediest)
+}
+
+// Returns true if some site gave up its first call.
+fn check_yielding(request: Request) -> Bool {
+  sites = request.schools
+    .filter(listed => listed.supply is :solar)
+    .map(site => "{site.name}")
+    .sorted_by(site => plain.rank_of(request, site))
+  ordinary = plain.items_in(request.inventory).filter(item => not plain.is_low_power(request, item))
+  strong = sites.filter(site => plain.can_equip(request, plain.named(request, site), ordinary))
+
+  usual = plan_if_yielding(request, [])
+  expect not sites.any(site => gave_up_first_call(request, usual, site))
+
+  plan = allocate(request)
+  expect plan.shipments == usual.shipments or is_better(plan, usual, sites)
+
+  yielded = sites.filter(site => gave_up_first_call(request, plan, site))
+  expect yielded.all(site => strong.has(site) and is_served(plan, site))
+  expect yielded.is_empty()
+    or sites.any(site => is_served(plan, site) and not is_served(usual, site))
+
+  // Never yielding would pass all of the above.
+  generous = plan_if_yielding(request, strong)
+  expect strong.any(site => not is_served(generous, site)) or not is_better(generous, plan, sites)
+  not yielded.is_empty()
+}
+
+test "a site yields only if it's served anyway, and that gets another served" (drawn: Rounds) {
+  for request in drawn.requests() { _ = check_yielding(request) }
+}
+
+test "the same holds where sites compete for a few computers, and some do yield" {
+  var rng = random.new(1), yields = 0
+  for _ in 0..2000 {
+    if check_yielding(rounds.contested_request(edit rng)) { yields += 1 }
+  }
+
+  expect yields >= 100
 }

@@ -54,6 +54,22 @@ fn round_of(sites: [Site], gifts: [(Gift, Giver, Few)]) -> Request {
   samples.request_for(schools, inventory)
 }
 
+// Mostly solar sites, strong and weak, which is where giving up a first call can help.
+pub fn contested_request(edit rng: Rng) -> Request {
+  schools = List.filled_by(rng.between(2, 6), at => School {
+    ..samples.school("s{at}", if rng.chance(0.5) { 80 } else { 500 }, rng.between(1, 6)),
+    region: if rng.chance(0.5) { "North" } else { "South" },
+    supply: if rng.chance(0.75) { :solar } else { :grid },
+  })
+
+  var inventory = List<Batch>()
+  for model in ["netbook", "laptop", "mini", "tower", "led"] {
+    for donor in ["open", "northern"] { inventory.push(samples.batch(rng.below(5), model, donor)) }
+  }
+
+  samples.request_for(schools, inventory)
+}
+
 const regions: List<Text> = ["North", "South", "East"]
 const tags: List<Text> = ["public", "primary", "rural"]
 
