@@ -64,6 +64,43 @@ fn is_saved(request: Request, item: Item) -> Bool {
     and request.schools.any(site => site.supply is :solar and plain.may_have(request, site, item))
 }
 
+// How many schools could use the computer, if they were first in line.
+fn demand_for(request: Request, computer: Item) -> Int {
+  request.schools.count(school => {
+    plain.may_have(request, school, computer)
+      and plain.usable_models(request, school, items_in(request.inventory)).has(computer.model)
+  })
+}
+
+fn loss_to_others(request: Request, computers: [Item]) -> (Int, Int) {
+  saved = computers.count(computer => is_saved(request, computer))
+  (saved, computers.sum(computer => demand_for(request, computer)))
+}
+
+test "a school gets the computers that the fewest others could use" (drawn: Rounds) {
+  for request in drawn.requests() {
+    plan = allocate(request)
+    for sent in plan.shipments {
+      school = named(request, sent.school)
+      choices =
+        undoing(plan, other => other == sent).filter(item => plain.may_have(request, school, item))
+      for model in plain.usable_models(request, school, choices) {
+        instead = choices
+          .filter(item => item.model == model)
+          .map(item => (loss_to_others(request, [item]), item))
+          .sorted_by(pair => pair.0)
+          .first_items(sent.computers.size)
+          .map(pair => pair.1)
+        if had_first_call(request, sent) and not plain.is_low_power(request, instead[0]) {
+          continue
+        }
+
+        expect loss_to_others(request, sent.computers) <= loss_to_others(request, instead)
+      }
+    }
+  }
+}
+
 test "every machine is either shipped or still listed" (drawn: Rounds) {
   for request in drawn.requests() {
     expect undoing(allocate(request), _ => true).sorted_by(item => item.serial[..])
