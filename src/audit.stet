@@ -4,13 +4,14 @@ import ./plan { Item, Plan, Shipment, Waiting }
 import ./promises
 import ./ranking
 import ./request { Batch, Request, School }
+import ./turns
 
 pub fn passes(request: Request, plan: Plan) -> Bool {
   proved require promises.names_are_distinct(request)
   claim if result { promises.are_kept(request, plan) }
 
-  items = plan.shipments.flat_map(shipment => shipment.computers + shipment.monitors)
-    + items_in(plan.unshipped)
+  unshipped = items_in(plan.unshipped)
+  items = plan.shipments.flat_map(shipment => shipment.computers + shipment.monitors) + unshipped
   ranked = ranking.rank(request.schools)
   has_no_repeats(items)
     and have_same_items(items, items_in(request.inventory))
@@ -18,6 +19,7 @@ pub fn passes(request: Request, plan: Plan) -> Bool {
     and describe_their_schools(request, ranked, plan.waiting)
     and lists_everyone(request, plan)
     and ranks_follow_need(request, plan)
+    and turns.pass_nobody_over(request, ranked, plan, unshipped)
 }
 
 fn has_no_repeats(items: [Item]) -> Bool {

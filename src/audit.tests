@@ -1,5 +1,7 @@
 import ./classroom { Needs }
-import ./plan { Waiting }
+import ./classrooms
+import ./plain
+import ./rounds { Rounds }
 import ./samples { batch, request_for, school }
 
 fn item(number: Int, model: Str, donor: Str = "open") -> Item {
@@ -136,4 +138,39 @@ test "each slip in the ranks is caught" {
   }
 
   expect not passes(sample_request(), plan)
+}
+
+// The plan that comes of leaving one school out of the search.
+fn passing_over(request: Request, at: Int) -> Plan {
+  var without = copy request
+  without.schools[at].available_watts = 0
+  classrooms.allocate(without)
+}
+
+test "a school can't be left waiting while its classroom is unused, or goes to a less needy one" {
+  schools = [school("a"), school("b")]
+  request = request_for(schools[..each(1, 2)], [batch(3, "laptop")])
+  expect not passes(request, passing_over(request, 0))
+}
+
+test "a solar site's first call is enforced, and excuses only low-power computers" {
+  schools = [school("a"), samples.solar("b", 500)]
+  thrifty = request_for(schools, [batch(3, "netbook")])
+  expect passes(thrifty, passing_over(thrifty, 0)) and not passes(thrifty, passing_over(thrifty, 1))
+
+  hungry = request_for(schools, [batch(3, "laptop")])
+  expect not passes(hungry, passing_over(hungry, 0)) and passes(hungry, passing_over(hungry, 1))
+}
+
+test "a plan that leaves a school out is refused just when the school had a chance" (
+  drawn: Rounds,
+) {
+  for request in drawn.requests() {
+    for at, left_out in request.schools {
+      plan = passing_over(request, at)
+      had_a_chance = plain.missed_its_turn(request, plan, left_out.name)
+        or plain.could_call_first(request, plan, left_out.name)
+      expect passes(request, plan) == not had_a_chance
+    }
+  }
 }

@@ -27,6 +27,7 @@ pub spec fn are_kept(request: Request, plan: Plan) -> Bool {
     and names_are_distinct(request)
     and nobody_is_dropped(request, plan)
     and ranks_follow_need(request, plan)
+    and nobody_is_passed_over(request, plan)
 }
 
 // A plan knows a school by its name, so a namesake's power or region could excuse a shipment.
@@ -67,10 +68,12 @@ pub spec fn suits(request: Request, school: School, shipment: Shipment) -> Bool 
 }
 
 pub spec fn donors_agree(request: Request, school: School, shipment: Shipment) -> Bool {
-  every item in shipment.computers + shipment.monitors {
-    request.donors.get(item.donor) is some(conditions)
-      and every condition in conditions { meets(school, condition) }
-  }
+  every item in shipment.computers + shipment.monitors { gives_to(request, item.donor, school) }
+}
+
+pub spec fn gives_to(request: Request, donor: Str, school: School) -> Bool {
+  request.donors.get(donor) is some(conditions)
+    and every condition in conditions { meets(school, condition) }
 }
 
 spec fn meets(school: School, condition: Condition) -> Bool {
@@ -163,6 +166,53 @@ pub spec fn comes_before(a: School, b: School) -> Bool {
 // nothing is rounded, and schools with no working computer tie with each other at the top.
 pub spec fn is_needier(a: School, b: School) -> Bool {
   a.pupils * b.working_computers > b.pupils * a.working_computers
+}
+
+// Whatever classroom a waiting school might have had, some of it was gone before its turn came.
+pub spec fn nobody_is_passed_over(request: Request, plan: Plan) -> Bool {
+  every entry in plan.waiting {
+    every school in request.schools {
+      if school.name == entry.school { had_no_chance(request, plan, school, entry.rank) }
+    }
+  }
+}
+
+pub spec fn had_no_chance(request: Request, plan: Plan, school: School, rank: Int) -> Bool {
+  every unsent: Shipment {
+    if unsent.rank == rank and could_be_sent(request, school, unsent) {
+      any item in unsent.computers + unsent.monitors {
+        not is_left_after(request, plan, turn_of(request, unsent), item)
+      }
+    }
+  }
+}
+
+pub spec fn could_be_sent(request: Request, school: School, shipment: Shipment) -> Bool {
+  suits(request, school, shipment)
+    and shipment.computers.all_distinct(item => item.serial)
+    and shipment.monitors.all_distinct(item => item.serial)
+}
+
+pub spec fn is_left_after(request: Request, plan: Plan, turn: Int, item: Item) -> Bool {
+  items_in(plan.unshipped).has(item) or any later in plan.shipments {
+    turn_of(request, later) > turn and (later.computers.has(item) or later.monitors.has(item))
+  }
+}
+
+// Turns go by rank, except that all the first calls come before the rest.
+pub spec fn turn_of(request: Request, shipment: Shipment) -> Int {
+  if is_first_call(request, shipment) {
+    shipment.rank
+  } else {
+    shipment.rank + request.schools.size
+  }
+}
+
+spec fn is_first_call(request: Request, shipment: Shipment) -> Bool {
+  (any school in request.schools { school.name == shipment.school and school.supply is :solar })
+    and every computer in shipment.computers {
+      draw(request, computer) <= request.policy.low_power_watts
+    }
 }
 
 // If a round starts from what the last one left, it can't ship a machine that has already gone.
