@@ -22,7 +22,6 @@ pub fn rank(schools: [School]) -> List<School> {
   prove if schools.all_distinct(school => school.name) {
     every at in 0..ranked.size { rank_of(schools, ranked[at]) == at + 1 }
   } by {
-    permutation_distinct(ranked, schools, school => school.name)
     prove every later in 0..ranked.size {
       every earlier in 0..later { comes_before(ranked[earlier], ranked[later]) }
     }

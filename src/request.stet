@@ -92,7 +92,6 @@ pub fn Request.validate(self) fails Mistake {
     for position, serial in batch.serials {
       invariant has_a_key_for_each(serials, earlier + batch.serials[..position])
 
-      prove promises.serials_in(@inventory)[earlier.size + position] == serial
       if not serials.add(unicode.name_key(serial)) { fail :repeated_serial(serial) }
     }
   }

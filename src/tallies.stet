@@ -115,15 +115,12 @@ proof fn draw_at_least(request: Request, screens: [Tally], monitors: [Item], cut
   if monitors.last() is some(last)
       and screens.find_where(screen => screen.name == last.model) is some(at) {
     others = monitors[..monitors.size - 1]
-    prove every screen in screens {
-      monitors.count(item => item.model == screen.name)
-        == others.count(item => item.model == screen.name) + Int(last.model == screen.name)
-    }
 
     fewer = screens.with_item_at(at, Tally { ..screens[at], count: screens[at].count - 1 })
+
+    // Taking the last monitor out of its tally uses up just what that monitor saves.
     prove savings(fewer, cutoff)
       == savings(screens, cutoff) - max(0, cutoff - screens[at].model.watts)
-    prove every i in 0..screens.size { fewer[i].name == screens[i].name }
     draw_at_least(request, fewer, others, cutoff)
   }
 }

@@ -257,9 +257,6 @@ proof fn no_more_than_piled(piles: [Pile], allowed: [Bool], turn: Int, items: [I
   claim items.size <= open_piles(piles, allowed, turn).sum(pile => pile.items.size)
 
   open = open_piles(piles, allowed, turn)
-  prove every item in items {
-    any pile in open { pile.items.has(item) }
-  }
 
   sizes_add_up(open)
   pigeonhole(items, item => item, open.flat_map(pile => pile.items))
