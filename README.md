@@ -56,20 +56,41 @@ fn main() {
 **Checked on every call.** The search isn't proved. `allocate` audits each plan, and panics rather
 than return one that fails. The audit is proved to pass a plan only if it keeps
 [these promises](src/promises.stet):
-- No serial number is shipped twice, and each is in the inventory, with its true model and donor.
+- Each machine in the inventory is listed exactly once, as shipped or as unshipped, with its true
+  model and donor, and no other is listed. So a round whose inventory is what the last one left
+  can't ship a serial number again.
 - Every computer and monitor goes to a school that meets its donor's conditions.
-- Every shipment has enough seats and spares, all of one model, and a monitor that fits each desktop.
+- Every shipment has the fewest seats and spares that meet the policy, all of one model, and a
+  monitor that fits each desktop.
 - No shipment draws more than its school's available power, with the spares plugged in too.
-- Every school has a shipment, or is on the waiting list with the credit that it came with.
+- Each school is listed exactly once: with a shipment, or as waiting, with the credit that it came
+  with and the seats and spares that it needs.
+- Ranks go by exact pupils per working computer, and then by credit, pupils and name. Both lists are
+  in order of rank.
+- No school waits if a classroom for it could be made from what's unshipped and what went to less
+  needy schools, leaving aside the low-power classrooms that went to solar sites.
+- No solar site waits if a low-power classroom for it could be made from the inventory, leaving aside
+  the low-power classrooms that went to needier solar sites.
 
-**Proved.** The ranking keeps every school, and orders them by exact pupils per working computer and
-then by waiting credit. The numbers of seats and spares are the fewest that meet the policy.
+**Proved.** `allocate` refuses a request just when a batch names an unlisted model or donor, or a
+serial number or a school is listed twice. Which spellings count as one name is up to the unicode
+library, and is only tested.
 
-**Only tested.** That schools are served in that order, that none waits while its classroom sits in
-stock, that solar sites get first call, and that no machine drops off the books: these are tried on
-generated rounds, against a search of every subset. So is that making up what a school lacks gets it
-a classroom. Refusing a bad request, such as one that lists a school twice, and reading and printing
-are tested by examples. A round of 3,000 schools and 100,000 machines takes under a second.
+**Where the proofs stop.** They cover the calls of `allocate` that return, from its request to its
+plan. That it does return, and never fails its own audit, is only tested. It remembers no earlier
+round, so it can't notice a serial number that has gone and is then typed into a new batch.
+
+**Only tested.** These are tried on [generated rounds](src/rounds.tests) of up to six schools, with
+varied models, policies, conditions and class sizes, against [a plain version](src/plain.tests):
+- Each shortfall is just enough for a classroom, and those listed need the least extra power and the
+  fewest machines.
+- A solar site gives up its first call only if that gets another site served.
+- A grid school gets what's saved for solar sites only as a last resort, and no school is sent
+  computers while a set that fewer others could use, and that it could have had, stays in stock.
+- The order of the request's lists makes no difference.
+
+The choice of monitors, the preference for hungrier sets, and reading and printing are tested by
+examples. A round of 3,000 schools and 100,000 machines takes under a second.
 
 Schools are served one at a time, each with what the others will miss least. That doesn't always
 serve as many as the best possible split would. [NOTES.md](NOTES.md) has the finer rules.
