@@ -85,8 +85,8 @@ varied models, policies, conditions and class sizes, against [a plain version](s
 - Each shortfall is just enough for a classroom, and those listed need the least extra power and the
   fewest machines.
 - A solar site gives up its first call only if that gets another site served.
-- A grid school gets what's saved for solar sites only as a last resort, and no school is sent
-  computers while a set that fewer others could use, and that it could have had, stays in stock.
+- A grid school gets what's saved for solar sites only as a last resort. Solar rules aside, no
+  school could have had a set from the unshipped stock that fewer others could use than its own.
 - The order of the request's lists makes no difference.
 
 The choice of monitors, the preference for hungrier sets, and reading and printing are tested by

@@ -112,6 +112,25 @@ test "a strong supply leaves thrifty computers and monitors for a weak one" {
   ) == "a: 3 open-tower, 3 open-crt; b: 3 open-tower, 3 open-lcd"
 }
 
+test "a school takes the monitors that only it may have, even when power is tight" {
+  north = School { ..school("a"), region: "North" }
+  expect outcome(
+    [north, school("b")],
+    [batch(6, "tower"), batch(3, "crt"), batch(3, "lcd", "northern")],
+  ) == "a: 3 open-tower, 3 northern-lcd; b: 3 open-tower, 3 open-crt"
+  expect outcome(
+    [School { ..north, available_watts: 390 }, school("b")],
+    [batch(6, "tower"), batch(2, "led"), batch(3, "crt"), batch(1, "crt", "northern")],
+  ) == "a: 3 open-tower, 2 open-led, 1 northern-crt; b: 3 open-tower, 3 open-crt"
+}
+
+test "where demand is equal, what draws the most goes first" {
+  expect outcome(
+    [school("a")],
+    [batch(3, "laptop"), batch(3, "tower"), batch(3, "lcd"), batch(3, "led")],
+  ) == "a: 3 open-tower, 3 open-lcd"
+}
+
 test "a strong solar site takes ordinary computers if that gets a weak one served" {
   inventory = [batch(3, "netbook"), batch(3, "laptop")]
   expect outcome([solar("a", 500), solar("b")], inventory) == "a: 3 open-laptop; b: 3 open-netbook"
