@@ -168,6 +168,27 @@ test "a site yields for a needier one than the site that then has to wait" {
   ) == "a: 3 open-laptop; b: 4 open-netbook; c waits"
 }
 
+test "where one site's yielding is enough, a second doesn't cost another school its classroom" {
+  last = each(school("d", class_size: 6), solar("d", 500, 6))
+  expect outcome(
+    [solar("a", 500), solar("b", 500), solar("c"), last],
+    [batch(6, "netbook"), batch(7, "laptop")],
+  ) == "a: 3 open-netbook; b: 3 open-laptop; c: 3 open-netbook; d: 4 open-laptop"
+}
+
+test "a needless yield in one region doesn't stop a useful one in another" {
+  north = [solar("a", 500, 2), solar("b", 500, 8)].map(site => School { ..site, region: "North" })
+  south = [solar("c", 500), solar("d")].map(site => School { ..site, tags: ["public"] })
+  inventory = [
+    batch(2, "netbook", "northern"),
+    batch(5, "laptop", "northern"),
+    batch(3, "netbook", "civic"),
+    batch(3, "laptop", "civic"),
+  ]
+  expect outcome(north + south, inventory)
+    == "a: 2 northern-netbook; b: 5 northern-laptop; c: 3 civic-laptop; d: 3 civic-netbook"
+}
+
 // What would be shipped and left if just these sites gave up their first call.
 fn plan_if_yielding(request: Request, sites: [Text]) -> Plan {
   applicants = request.schools
