@@ -254,3 +254,50 @@ test "the same holds where sites compete for a few computers, and some do yield"
 
   expect yields >= 100
 }
+
+// True if the site was sent ordinary computers, and those and what's unshipped hold both a
+// low-power classroom for it and a classroom for a waiting school.
+fn stands_in_the_way(request: Request, plan: Plan, sent: Shipment) -> Bool {
+  site = plain.named(request, sent.school)
+  within_reach = plain.undoing(plan, other => other == sent)
+  site.supply is :solar
+    and not plain.had_first_call(request, sent)
+    and plain.can_equip_with_low_power(request, site, within_reach)
+    and plan.waiting.any(entry => {
+      plain.can_equip(request, plain.named(request, entry.school), within_reach)
+    })
+}
+
+fn serves_more(plan: Plan, other: Plan) -> Bool {
+  plan.shipments.size > other.shipments.size
+    and other.shipments.all(sent => is_served(plan, sent.school))
+}
+
+fn subsets_of(names: [Text]) -> List<List<Text>> {
+  var subsets: List<List<Text>> = [[]]
+  for name in names { subsets.append(subsets.map(subset => subset + [name])) }
+  subsets
+}
+
+// The plan doesn't say who yielded, so this tries every set of sites that would explain it.
+fn check_each_yield(request: Request) {
+  plan = allocate(request)
+  sites = request.schools.filter(listed => listed.supply is :solar).map(site => "{site.name}")
+  suspects = plan.shipments.filter(sent => stands_in_the_way(request, plan, sent))
+  expect suspects.is_empty() or subsets_of(sites).any(yielding => {
+    plan_if_yielding(request, yielding).shipments == plan.shipments and not suspects.any(sent => {
+      serves_more(plan_if_yielding(request, yielding.filter(site => site != sent.school)), plan)
+    })
+  })
+}
+
+test "no school waits just because a site left its low-power classroom in stock" (drawn: Rounds) {
+  for request in drawn.requests() { check_each_yield(request) }
+}
+
+test "the same holds where sites compete, and several could yield" {
+  var rng = random.new(2)
+  for n in 0..2000 {
+    check_each_yield(rounds.contested_request(edit rng, 4 + n % 4))
+  }
+}

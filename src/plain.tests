@@ -120,6 +120,10 @@ pub fn could_call_first(request: Request, plan: Plan, name: Str) -> Bool {
     rank_of(request, sent.school) >= rank_of(request, name) or not had_first_call(request, sent)
   })
 
-  thrifty = within_reach.filter(item => is_low_power(request, item) or is_screen(request, item))
+  can_equip_with_low_power(request, school, within_reach)
+}
+
+pub fn can_equip_with_low_power(request: Request, school: School, items: [Item]) -> Bool {
+  thrifty = items.filter(item => is_low_power(request, item) or is_screen(request, item))
   can_equip(request, school, thrifty)
 }

@@ -55,7 +55,7 @@ fn round_of(sites: [Site], gifts: [(Gift, Giver, Few)]) -> Request {
 }
 
 // Mostly solar sites, strong and weak, which is where giving up a first call can help.
-pub fn contested_request(edit rng: Rng) -> Request {
+pub fn contested_request(edit rng: Rng, largest_batch: Int = 4) -> Request {
   schools = List.filled_by(rng.between(2, 6), at => School {
     ..samples.school("s{at}", if rng.chance(0.5) { 80 } else { 500 }, rng.between(1, 6)),
     region: if rng.chance(0.5) { "North" } else { "South" },
@@ -64,7 +64,9 @@ pub fn contested_request(edit rng: Rng) -> Request {
 
   var inventory = List<Batch>()
   for model in ["netbook", "laptop", "mini", "tower", "led"] {
-    for donor in ["open", "northern"] { inventory.push(samples.batch(rng.below(5), model, donor)) }
+    for donor in ["open", "northern"] {
+      inventory.push(samples.batch(rng.below(largest_batch + 1), model, donor))
+    }
   }
 
   samples.request_for(schools, inventory)
