@@ -31,8 +31,9 @@
 - A classroom may mix donors, and models of monitor. Each spare desktop has a spare monitor.
 - A solar site's first call includes the monitors for its low-power desktops.
 - A solar site that can run ordinary computers gives up its first call only if it's served anyway,
-  and only in a round where that gets another solar site served. That can cost a less needy solar
-  site, or a grid school, its classroom.
+  and only in a round where yielding gets another solar site served. The sites that can yield do so
+  together. One whose low-power classroom would then stay in stock keeps its first call, if that
+  frees a classroom for a waiting school and costs no other school its own.
 - A grid school gets low-power computers that a solar site on the list may have only as a last resort.
 - Otherwise a school gets what the fewest schools on the list could use, and then what draws the most.
 - What a school lacks is measured against the stock that's left, for that school alone, so two

@@ -84,7 +84,9 @@ round, so it can't notice a serial number that has gone and is then typed into a
 varied models, policies, conditions and class sizes, against [a plain version](src/plain.tests):
 - Each shortfall is just enough for a classroom, and those listed need the least extra power and the
   fewest machines.
-- A solar site gives up its first call only if that gets another site served.
+- Solar sites give up their first call only in a round where that gets another site served. None
+  leaves its low-power classroom in stock if taking it would free one for a waiting school, at no
+  other school's cost. This test shares the library's code for dealing out the stock.
 - A grid school gets what's saved for solar sites only as a last resort. Solar rules aside, no
   school could have had a set from the unshipped stock that fewer others could use than its own.
 - The order of the request's lists makes no difference.

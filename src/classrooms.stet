@@ -38,7 +38,12 @@ fn draw_up(request: Request) -> Plan {
 }
 
 // One attempt at sharing out the stock.
-data Round { stock: Stock, shipments: List<Shipment>, unserved: List<Applicant> }
+data Round {
+  yielding: Set<Int>,  // The ranks of the solar sites that give up their first call.
+  stock: Stock,
+  shipments: List<Shipment>,
+  unserved: List<Applicant>,
+}
 
 // A solar site with power to spare can take the only computers that a weaker site could run. So if
 // a site is left waiting, this also tries sending ordinary computers to the sites that can run
@@ -53,9 +58,10 @@ fn best_round(stock: Stock, applicants: [Applicant]) -> Round {
   )
   var yielding = Set.of(strong.map(site => site.rank))
   while not yielding.is_empty() {
-    other = deal(stock, applicants, yielding)
-    stranded = Set.of(other.unserved.map(applicant => applicant.rank)).intersection(yielding)
+    var other = deal(stock, applicants, yielding)
+    stranded = other.waiting_ranks().intersection(yielding)
     if stranded.is_empty() {
+      other.undo_needless_yields(stock, applicants)
       return if other.serves(sites) > usual.serves(sites) { other } else { usual }
     }
 
@@ -66,10 +72,44 @@ fn best_round(stock: Stock, applicants: [Applicant]) -> Round {
   usual
 }
 
+// Gives a site its first call back if that gets a waiting school served, and costs no school its
+// classroom. That changes what's left for the other sites, so it goes on until none is given back.
+fn Round.undo_needless_yields(edit self, stock: Stock, applicants: [Applicant]) {
+  var is_settled = false
+  while not is_settled {
+    is_settled = true
+    for rank in @yielding.keys() {
+      if not @may_hold_up_a_school(applicants[rank - 1]) { continue }
+      trial = deal(stock, applicants, @yielding.difference(Set.of([rank])))
+      if trial.unserved.size < @unserved.size and @waiting_ranks().has_all(trial.waiting_ranks()) {
+        self = trial
+        is_settled = false
+      }
+    }
+  }
+}
+
+// True if, with the site's ordinary computers sent back, the stock would have a low-power classroom
+// for it, and one for a waiting school. This spares most sites a trial, which takes a whole deal.
+// It leaves the round as it was.
+fn Round.may_hold_up_a_school(edit self, site: Applicant) -> Bool {
+  sent = @shipments.first_where(shipment => shipment.rank == site.rank)
+    else panic("a site yields only if it's served")
+  if @stock.is_low_power(sent.computers[0].model) { return false }
+
+  borrowed = @stock.take_back(sent.computers + sent.monitors)
+  has_both = offers.best_offer(@stock, site, shelf => shelf.is_low_power) is not none
+    and @unserved.any(applicant => offers.best_offer(@stock, applicant, _ => true) is not none)
+  _ = @stock.hand_out(borrowed)
+  has_both
+}
+
+fn Round.waiting_ranks(self) -> Set<Int> { Set.of(@unserved.map(applicant => applicant.rank)) }
+
 // Solar sites have first call on low-power computers, unless their ranks are in `yielding`.
 // Everything else goes by rank alone.
 fn deal(stock: Stock, applicants: [Applicant], yielding: Set<Int>) -> Round {
-  var round = Round { stock, shipments: [], unserved: copy applicants }
+  var round = Round { yielding, stock, shipments: [], unserved: copy applicants }
   round.serve((applicant, shelf) => {
     shelf.is_low_power and applicant.school.supply is :solar and not yielding.has(applicant.rank)
   })

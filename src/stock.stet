@@ -27,6 +27,7 @@ pub data Shelf {
 
 pub data Pick { lot: Size, count: Size }
 
+// The lots are in order of model, and then of donor.
 pub type Stock { pub readonly lots: List<Lot>, pub readonly shelves: List<Shelf> }
 
 // A school, with what every search needs to know about it.
@@ -137,6 +138,10 @@ pub fn Stock.gather(self, order: [Size], wanted: Units, accepts: fn(Lot) -> Bool
   picks
 }
 
+pub fn Stock.is_low_power(self, model: Str) -> Bool {
+  @shelves.any(shelf => shelf.name == model and shelf.is_low_power)
+}
+
 pub fn units_in(picks: [Pick]) -> Int { picks.sum(pick => pick.count) }
 
 pub fn Stock.watts_of(self, picks: [Pick]) -> Int {
@@ -154,6 +159,19 @@ pub fn Stock.hand_out(edit self, picks: [Pick]) -> List<Item> {
   }
 
   items
+}
+
+// Puts back items that were handed out, and returns the picks that would hand them out again.
+pub fn Stock.take_back(edit self, items: [Item]) -> List<Pick> {
+  var picks = List<Pick>()
+  for run in items.chunks_by(item => (item.model[..], item.donor[..])) {
+    key = (run[0].model[..], run[0].donor[..])
+    at = @lots.partition_point(lot => (lot.model[..], lot.donor[..]) < key)
+    for item in reverse run { @lots[at].serials.push(item.serial) }
+    picks.push(Pick { lot: at, count: run.size })
+  }
+
+  picks
 }
 
 pub fn Stock.remaining(self) -> List<Batch> {
