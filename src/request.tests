@@ -60,3 +60,14 @@ test "an accent counts, but how it was typed doesn't" {
     _
   )
 }
+
+test "a character that can't be seen doesn't make a second machine, or a second school" {
+  again = each("\u{feff}SN 1", "SN 1\u{200b}", "SN\u{a0}1", "SN  1")
+  inventory = [Batch { donor: "open", model: "laptop", serials: ["SN 1", again] }]
+  expect request_for([], inventory).validate() fails :repeated_serial(again)
+  expect request_for([school("SN 1"), school(again)], []).validate() fails :repeated_school(again)
+}
+
+test "nor does it make a serial number by itself" {
+  expect refused_at("A1", "\u{200e}") == "inventory[0].serials[0]"
+}
