@@ -71,3 +71,42 @@ test "a character that can't be seen doesn't make a second machine, or a second 
 test "nor does it make a serial number by itself" {
   expect refused_at("A1", "\u{200e}") == "inventory[0].serials[0]"
 }
+
+fn chars_with(property: Str) -> List<Char> {
+  ranges = unicode.property_ranges(property) else panic("Unicode has this property")
+  var chars = List<Char>()
+  for range in ranges.chunks(2) {
+    for code in range[0]..=range[1] { chars.push(Char.of(u32(code)) else panic("a character")) }
+  }
+
+  chars
+}
+
+fn are_one_machine(first: Str, second: Str) -> Bool {
+  inventory = [Batch { donor: "open", model: "laptop", serials: [first, second] }]
+  request_for([], inventory).validate() catch :repeated_serial(_) { return true }
+  false
+}
+
+test "nothing that's invisible, and no kind of space, tells two serial numbers apart" {
+  spaces = chars_with("White_Space")
+  for space in spaces {
+    expect are_one_machine("SN 1", "{space}SN{space}{space}1{space}")
+  }
+
+  for unseen in chars_with("Default_Ignorable_Code_Point") + chars_with("Control") {
+    if spaces.has(unseen) { continue }
+    expect Name.of(" {unseen}") is none
+    for (before, after) in [("", " SÉ 1"), ("SE", "\u{301} 1"), ("SÉ ", " 1"), ("SÉ 1", "")] {
+      expect are_one_machine("SÉ 1", "{before}{unseen}{after}")
+    }
+  }
+}
+
+test "any letter, digit or sign does" {
+  for seen in ["Lu", "Ll", "Nd", "P", "S"].flat_map(category => chars_with(category)) {
+    expect not are_one_machine("SN1", "SN{seen}1")
+  }
+
+  expect not are_one_machine("SN1", "SN 1")
+}
