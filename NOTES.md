@@ -42,7 +42,8 @@
   that needs the fewest machines. They may name a listed model that isn't in stock.
 - A missing monitor is taken to draw as little as the thriftiest listed model that fits, or 20 W if
   none does.
-- Serial numbers or school names that differ only in case, in surrounding spaces or in how an accent
-  was typed are refused as repeats. Everything else is matched exactly, so a misspelled condition
+- Serial numbers or school names are refused as repeats if they differ only in case, in surrounding
+  spaces, in invisible characters, or in how an accent or a gap between words was typed. Look-alikes
+  such as O and 0 count as different. Everything else is matched exactly, so a misspelled condition
   rules a school out.
 - No figure in a request may be over a billion, which keeps the arithmetic exact.

@@ -73,8 +73,8 @@ than return one that fails. The audit is proved to pass a plan only if it keeps
   the low-power classrooms that went to needier solar sites.
 
 **Proved.** `allocate` refuses a request just when a batch names an unlisted model or donor, or a
-serial number or a school is listed twice. Which spellings count as one name is up to the unicode
-library, and is only tested.
+serial number or a school is listed twice. [Which spellings count as one name](src/spelling.stet)
+is only tested.
 
 **Where the proofs stop.** They cover the calls of `allocate` that return, from its request to its
 plan. That it does return, and never fails its own audit, is only tested. It remembers no earlier

@@ -1,16 +1,16 @@
 // What every plan promises, in terms of the request alone. Nothing here runs, and nothing here
 // calls the code that it judges.
-import unicode
 import ./plan { Item, Plan, Shipment, Waiting }
 import ./request { Batch, Condition, Name, Policy, Request, School }
+import ./spelling
 
-// A request gets a plan just when this holds. Names are compared by key, whatever their case.
+// A request gets a plan just when this holds. It shares `spelling.key`, which is only tested.
 pub spec fn is_valid(request: Request) -> Bool {
   (every batch in request.inventory {
     request.models.has(batch.model) and request.donors.has(batch.donor)
   })
-    and serials_in(request.inventory).all_distinct(serial => unicode.name_key(serial))
-    and request.schools.all_distinct(school => unicode.name_key(school.name))
+    and serials_in(request.inventory).all_distinct(serial => spelling.key(serial))
+    and request.schools.all_distinct(school => spelling.key(school.name))
 }
 
 pub spec fn serials_in(batches: [Batch]) -> [Name] { batches.flat_map(batch => batch.serials) }

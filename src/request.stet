@@ -3,13 +3,13 @@
 pub module
 
 import json { Json }
-import unicode
 import ./promises
+import ./spelling
 
 // The cap is far above any real figure. It keeps a count times a wattage exact in 64 bits.
 pub type Amount = Int where 0 <= it <= 1_000_000_000
 pub type Positive = Int where 1 <= it <= 1_000_000_000
-pub type Name = Text where not it.is_blank(), "can't be blank"
+pub type Name = Text where not spelling.is_blank(it), "can't be blank"
 
 pub data Request {
   policy: Policy = Policy {},
@@ -75,8 +75,7 @@ pub Mistake is Shown {
   }
 }
 
-// Repeats are found whatever their case or the spaces around them, since "ab1" and "AB1 " are one
-// machine that was typed in twice.
+// Repeats are found however they were typed, since "ab1" and "AB1 " are one machine.
 pub fn Request.validate(self) fails Mistake {
   claim succeeds == promises.is_valid(self)
 
@@ -92,20 +91,20 @@ pub fn Request.validate(self) fails Mistake {
     for position, serial in batch.serials {
       invariant has_a_key_for_each(serials, earlier + batch.serials[..position])
 
-      if not serials.add(unicode.name_key(serial)) { fail :repeated_serial(serial) }
+      if not serials.add(spelling.key(serial)) { fail :repeated_serial(serial) }
     }
   }
 
   var names = Set<Text>()
   for school in @schools {
-    if not names.add(unicode.name_key(school.name)) { fail :repeated_school(school.name) }
+    if not names.add(spelling.key(school.name)) { fail :repeated_school(school.name) }
   }
 }
 
 spec fn has_a_key_for_each(keys: Set<Text>, names: [Name]) -> Bool {
-  names.all_distinct(name => unicode.name_key(name))
-    and (every name in names { keys.has(unicode.name_key(name)) })
+  names.all_distinct(name => spelling.key(name))
+    and (every name in names { keys.has(spelling.key(name)) })
     and every key in keys {
-      any name in names { unicode.name_key(name) == key }
+      any name in names { spelling.key(name) == key }
     }
 }

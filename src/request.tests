@@ -1,3 +1,4 @@
+import unicode
 import ./samples { batch, request_for, school }
 
 const small = """
