@@ -124,6 +124,13 @@ test "a school takes the monitors that only it may have, even when power is tigh
   ) == "a: 3 open-tower, 2 open-led, 1 northern-crt; b: 3 open-tower, 3 open-crt"
 }
 
+test "a school with laptops to itself leaves the monitors that another needs" {
+  schools = [School { ..school("a"), region: "North" }, School { ..school("b"), tags: ["public"] }]
+  northern = [batch(3, "laptop", "northern"), batch(3, "tower", "northern")]
+  expect outcome(schools, northern + [batch(3, "tower", "civic"), batch(3, "lcd")])
+    == "a: 3 northern-laptop; b: 3 civic-tower, 3 open-lcd"
+}
+
 test "where demand is equal, what draws the most goes first" {
   expect outcome(
     [school("a")],
