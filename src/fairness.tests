@@ -1,4 +1,5 @@
 // Tries generated rounds against plain.tests, which shares no code with the library.
+import random
 import ./classrooms { allocate }
 import ./plain { can_equip, had_first_call, items_in, named, rank_of, undoing }
 import ./plan { Item, Plan, Shortfall }
@@ -99,6 +100,56 @@ test "a school gets the computers that the fewest others could use" (drawn: Roun
       }
     }
   }
+}
+
+// True if it's a monitor for the model, and the school could run a whole classroom of the two.
+fn is_affordable(request: Request, school: School, model: Str, item: Item) -> Bool {
+  computer = request.models.get(model) else panic("a listed model")
+  screen = plain.model_of(request, item)
+  computer.kind is :desktop
+    and plain.fits(screen, computer)
+    and plain.computers_for(request, school) * (computer.watts + screen.watts)
+      <= school.available_watts
+}
+
+// How many schools could use the monitor, if they were first in line.
+fn demand_for_screen(request: Request, screen: Item) -> Int {
+  request.schools.count(school => {
+    usable = plain.usable_models(request, school, items_in(request.inventory))
+    plain.may_have(request, school, screen)
+      and usable.any(model => is_affordable(request, school, model, screen))
+  })
+}
+
+fn check_monitors(request: Request) {
+  plan = allocate(request)
+  for sent in plan.shipments {
+    loss = loss_to_others(request, sent.computers)
+    if sent.monitors.sum(screen => demand_for_screen(request, screen)) <= loss.1 { continue }
+
+    // Its monitors are in more demand than its computers, so no set as good can do without such.
+    school = named(request, sent.school)
+    count = sent.computers.size
+    left = undoing(plan, other => other == sent)
+    for model in request.models.keys() {
+      instead = left.filter(item => if plain.is_screen(request, item) {
+        is_affordable(request, school, model, item)
+          and count * demand_for_screen(request, item) <= loss.1
+      } else {
+        item.model == model
+          and loss_to_others(request, List.filled(count, item)) <= loss
+          and (plain.is_low_power(request, item) or not had_first_call(request, sent))
+      })
+
+      expect not can_equip(request, school, instead)
+    }
+  }
+}
+
+test "a school takes monitors that more others could use only if no set as good avoids them" {
+  var rng = random.new(3)
+  for _ in 0..2000 { check_monitors(rounds.varied_request(edit rng)) }
+  for _ in 0..1000 { check_monitors(rounds.contested_request(edit rng, 7)) }
 }
 
 test "every machine is either shipped or still listed" (drawn: Rounds) {
