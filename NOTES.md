@@ -35,7 +35,9 @@
   together. One whose low-power classroom would then stay in stock keeps its first call, if that
   frees a classroom for a waiting school and costs no other school its own.
 - A grid school gets low-power computers that a solar site on the list may have only as a last resort.
-- Otherwise a school gets what the fewest schools on the list could use, and then what draws the most.
+- Otherwise a school gets the computers that the fewest schools on the list could use. In a tie it
+  avoids a set whose monitors more schools could use than that, and then gets what draws the most.
+  A school counts as able to use a monitor if it has the power for one at every seat and spare.
 - What a school lacks is measured against the stock that's left, for that school alone, so two
   schools may be counting on the same leftovers.
 - Up to two ways to a classroom are listed: the one that needs the least extra power, and the one

@@ -88,10 +88,11 @@ varied models, policies, conditions and class sizes, against [a plain version](s
   leaves its low-power classroom in stock if taking it would free one for a waiting school, at no
   other school's cost. This test shares the library's code for dealing out the stock.
 - A grid school gets what's saved for solar sites only as a last resort. Solar rules aside, no
-  school could have had a set from the unshipped stock that fewer others could use than its own.
+  school could have had computers from the unshipped stock that fewer others could use than its
+  own, or a set as good that spares monitors which more others could use.
 - The order of the request's lists makes no difference.
 
-The choice of monitors, the preference for hungrier sets, and reading and printing are tested by
+The choice among monitors, the preference for hungrier sets, and reading and printing are tested by
 examples. A round of 3,000 schools and 100,000 machines takes under a second.
 
 Schools are served one at a time, each with what the others will miss least. That doesn't always

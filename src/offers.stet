@@ -17,8 +17,10 @@ fn saved_in(stock: Stock, offer: Offer) -> Int {
   offer.computers.sum(pick => if stock.lots[pick.lot].is_saved { pick.count } else { 0 })
 }
 
-fn demand_for(stock: Stock, offer: Offer) -> Int {
-  offer.computers.sum(pick => pick.count * stock.lots[pick.lot].demand)
+// Computers count first. Monitors count against a set where they're in more demand than those.
+fn demand_for(stock: Stock, offer: Offer) -> (Int, Int) {
+  for_computers = stock.demand_for(offer.computers)
+  (for_computers, max(for_computers, stock.demand_for(offer.monitors)))
 }
 
 // Counts, for each lot, the applicants who could use it if they were first in line.

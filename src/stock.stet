@@ -148,6 +148,10 @@ pub fn Stock.watts_of(self, picks: [Pick]) -> Int {
   picks.sum(pick => pick.count * @lots[pick.lot].watts)
 }
 
+pub fn Stock.demand_for(self, picks: [Pick]) -> Int {
+  picks.sum(pick => pick.count * @lots[pick.lot].demand)
+}
+
 pub fn Stock.hand_out(edit self, picks: [Pick]) -> List<Item> {
   var items = List<Item>()
   for pick in picks {
