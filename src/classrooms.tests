@@ -196,6 +196,25 @@ test "a needless yield in one region doesn't stop a useful one in another" {
     == "a: 2 northern-netbook; b: 5 northern-laptop; c: 3 civic-laptop; d: 3 civic-netbook"
 }
 
+test "a site that gets its first call back frees its monitors too" {
+  north = School { ..solar("a", 500, 6), region: "North" }
+  desktops = [batch(6, "tower"), batch(2, "mini"), batch(4, "lcd"), batch(2, "led")]
+  expect outcome(
+    [north, solar("b", 500, 6), solar("c", 500, 2)],
+    desktops + [batch(4, "netbook", "northern")],
+  ) == "a: 4 northern-netbook; b: 4 open-tower, 2 open-led, 2 open-lcd; c: 2 open-tower, 2 open-lcd"
+}
+
+test "it doesn't get it back if two schools would gain and a needier one would lose" {
+  north = [solar("a", 500), solar("b", 500, 6), solar("c", 100, 8), school("e", 100, 6)]
+  expect outcome(north.map(listed => School { ..listed, region: "North" }) + [solar("d", 500, 2)], [
+    batch(4, "mini"),
+    batch(3, "laptop"),
+    batch(8, "netbook", "northern"),
+    batch(4, "led"),
+  ]) == "a: 3 open-laptop; b: 4 open-mini, 4 open-led; c: 5 northern-netbook; d waits; e waits"
+}
+
 // What would be shipped and left if just these sites gave up their first call.
 fn plan_if_yielding(request: Request, sites: [Text]) -> Plan {
   applicants = request.schools
