@@ -8,7 +8,19 @@
   So a school with some computers can wait forever while needier ones keep joining the list.
 - **How far are low-power machines saved?** A solar site that can make a classroom of them comes
   before any grid school, however needy. They aren't held back for a solar site that can't use them
-  yet, if a grid school has nothing else.
+  yet, if a grid school has nothing else. So a solar site with 200 computers comes before a grid
+  school with none. Low-power monitors aren't saved, except for low-power desktops.
+- **Should a solar site that can run ordinary computers yield for a grid school too?** It yields only
+  for solar sites. So a needier grid school with a weak supply can wait, while ordinary computers that
+  the site could have run stay in stock.
+- **May yielding cost a grid school its classroom?** It may, even for a solar site that's less needy.
+  And since sites yield together, one can get ordinary computers while a grid school gets low-power
+  ones. Forbidding that would serve fewer schools.
+- **Should a round search for the split that serves the most schools?** It serves one school at a
+  time. With 3 laptops of one model and 5 of another, and schools that need 2, 3 and 3, the first may
+  take 2 of the 3. Then the last waits, though all could have been served.
+- **Should it remember what earlier rounds shipped?** It doesn't, so a serial number that has gone and
+  is typed into a new batch is shipped again. The request would need a list of those that have gone.
 - **What's a usable classroom?** A seat for every two pupils of one class, and a spare for every ten
   seats, both rounded up. The request can change both numbers.
 

@@ -93,7 +93,11 @@ varied models, policies, conditions and class sizes, against [a plain version](s
 - The order of the request's lists makes no difference.
 
 The choice among monitors, the preference for hungrier sets, and reading and printing are tested by
-examples. A round of 3,000 schools and 100,000 machines takes under a second.
+examples.
+
+A round of 3,000 schools and 100,000 machines, in batches of 20, takes about half a second, or up to
+two if every school is solar. The time grows with the schools times the pairs of model and donor, so
+the same machines from 20,000 donors take about ten seconds.
 
 Schools are served one at a time, each with what the others will miss least. That doesn't always
 serve as many as the best possible split would. [NOTES.md](NOTES.md) has the finer rules.
