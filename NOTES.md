@@ -1,28 +1,7 @@
 # Notes
 
 ## Open questions
-- **Do spares count against the power limit?** They do, so a school that plugs in all that it was
-  sent is still safe. A site that could run the seats but not the spares has to wait.
-- **How is waiting credit earned, and what is it worth?** The charity sets it, and it comes back
-  unchanged. It only breaks ties in need, which includes every two schools with no working computer.
-  So a school with some computers can wait forever while needier ones keep joining the list.
-- **How far are low-power machines saved?** A solar site that can make a classroom of them comes
-  before any grid school, however needy. They aren't held back for a solar site that can't use them
-  yet, if a grid school has nothing else. So a solar site with 200 computers comes before a grid
-  school with none. Low-power monitors aren't saved, except for low-power desktops.
-- **Should a solar site that can run ordinary computers yield for a grid school too?** It yields only
-  for solar sites. So a needier grid school with a weak supply can wait, while ordinary computers that
-  the site could have run stay in stock.
-- **May yielding cost a grid school its classroom?** It may, even for a solar site that's less needy.
-  And since sites yield together, one can get ordinary computers while a grid school gets low-power
-  ones. Forbidding that would serve fewer schools.
-- **Should a round search for the split that serves the most schools?** It serves one school at a
-  time. With 3 laptops of one model and 5 of another, and schools that need 2, 3 and 3, the first may
-  take 2 of the 3. Then the last waits, though all could have been served.
-- **Should it remember what earlier rounds shipped?** It doesn't, so a serial number that has gone and
-  is typed into a new batch is shipped again. The request would need a list of those that have gone.
-- **What's a usable classroom?** A seat for every two pupils of one class, and a spare for every ten
-  seats, both rounded up. The request can change both numbers.
+None.
 
 ## Rules that must always hold
 1. No machine is promised twice: each serial number goes to at most one school, and is one that we have.
@@ -31,33 +10,80 @@
    that plugs into each desktop, and spares that can stand in for any seat.
 4. A school that gets nothing stays on the list, with its waiting credit intact.
 5. No shipment draws more power than its school has.
-6. No school waits while a classroom for it stays in the warehouse or goes to less needy schools,
+6. No school waits while a classroom for it stays in the warehouse or goes to schools of lower rank,
    except that solar sites have first call on low-power computers.
 
+Over any run of rounds joined by `--next`, with new gifts added between them:
+
+7. Every machine is in stock or in the record exactly once, so none is shipped twice.
+8. All of a school's shipments together draw no more than the power that it began with.
+9. A school's credit never falls until it gets a classroom.
+
 ## Other rules
+
+### Rank
+- Overdue schools come first, from the most credit down. Next comes need, and then credit, more
+  pupils and name. Every rule that favors one school over another follows this rank.
+- Unless a school is overdue, its credit only breaks ties in need, which includes every two schools
+  with no working computer. So without `overdue_at`, a school with some computers can wait forever.
+- A school that can't be served doesn't hold up those below it, even if it's overdue.
+- The order of the request's lists never matters to the plan.
+
+### Classrooms
+- A usable classroom has a seat for every two pupils of one class, and a spare for every ten seats,
+  both rounded up. The request can change both numbers.
 - A school gets at most one classroom in a round. Its existing computers set its rank, but don't
   count toward the classroom.
-- After need and credit, ties go to the school with more pupils, and then by name. The order of the
-  request's lists never matters.
-- A school that can't be served doesn't hold up those below it.
+- Spares count against the power limit, so a school that plugs in all that it was sent is still safe.
+  A site that could run the seats but not the spares has to wait.
 - A classroom may mix donors, and models of monitor. Each spare desktop has a spare monitor.
-- A solar site's first call includes the monitors for its low-power desktops.
+- Schools are served one at a time, with no search for the split that serves the most. With 3 laptops
+  of one model and 5 of another, and schools that need 2, 3 and 3, the first may take 2 of the 3.
+  Then the last waits, though all could have been served.
+- Solar rules aside, a school gets the computers that the fewest schools on the list could use. In a
+  tie it avoids a set whose monitors more schools could use than that, and then gets what draws the
+  most. A school counts as able to use a monitor if it has the power for one at every seat and spare.
+
+### Solar sites
+- A solar site that can make a classroom of low-power computers comes before any grid school for
+  them, however needy or overdue. They aren't held back for a site that can't use them yet, but a
+  grid school gets those that a site on the list may have only as a last resort.
+- A site's first call includes the monitors for its low-power desktops. Low-power monitors aren't
+  otherwise saved.
 - A solar site that can run ordinary computers gives up its first call only if it's served anyway,
   and only in a round where yielding gets another solar site served. The sites that can yield do so
   together. One whose low-power classroom would then stay in stock keeps its first call, if that
   frees a classroom for a waiting school and costs no other school its own.
-- A grid school gets low-power computers that a solar site on the list may have only as a last resort.
-- Otherwise a school gets the computers that the fewest schools on the list could use. In a tie it
-  avoids a set whose monitors more schools could use than that, and then gets what draws the most.
-  A school counts as able to use a monitor if it has the power for one at every seat and spare.
-- What a school lacks is measured against the stock that's left, for that school alone, so two
-  schools may be counting on the same leftovers.
+- A site never yields for a grid school. So a grid school of higher rank with a weak supply can wait,
+  while ordinary computers that the site could have run stay in stock.
+- Yielding may cost a grid school its classroom, even for a site of lower rank. And since sites yield
+  together, one can get ordinary computers while a grid school gets low-power ones.
+
+### What a school lacks
+- It's measured against the stock that's left, for that school alone, so two schools may be counting
+  on the same leftovers.
 - Up to two ways to a classroom are listed: the one that needs the least extra power, and the one
   that needs the fewest machines. They may name a listed model that isn't in stock.
 - A missing monitor is taken to draw as little as the thriftiest listed model that fits, or 20 W if
   none does.
+
+### The request and its record
 - Serial numbers or school names are refused as repeats if they differ only in case, in surrounding
   spaces, in invisible characters, or in how an accent or a gap between words was typed. Look-alikes
   such as O and 0 count as different. Everything else is matched exactly, so a misspelled condition
   rules a school out.
-- No figure in a request may be over a billion, which keeps the arithmetic exact.
+- A serial number in `delivered` is refused if it's blank, is there twice, or is in the inventory too.
+  Otherwise the record doesn't affect the plan. Its names and rounds aren't compared with the rest of
+  the request, so an entry may even be from a later round.
+- No figure in a request may be over a billion, which keeps the arithmetic exact. That includes
+  rounds and `overdue_at`.
+
+### The next request
+- It supposes that the plan was shipped in full. A served school gains the seats as working computers,
+  loses the watts of the whole shipment, and has no credit. A waiting school earns one credit,
+  whatever kept it waiting.
+- Its inventory is the plan's unshipped stock, so batches of one model and donor are merged, and
+  batches and serial numbers are sorted.
+- The record gains an entry for each model and donor in a shipment, in order of rank and then as on
+  the packing list. Everything else is unchanged, and in the order given.
+- A round, a credit or a count of computers that would pass a billion stays at a billion.
