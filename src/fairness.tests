@@ -176,6 +176,13 @@ test "the order of the request's lists makes no difference" (drawn: Rounds) {
   }
 }
 
+test "nor does the round's number, or the record of other machines" (drawn: Rounds) {
+  for request in drawn.requests() {
+    delivered = request.schools.map(school => samples.delivery(school.name, 3, [school.name]))
+    expect allocate(Request { ..request, round: 4, delivered }) == allocate(request)
+  }
+}
+
 fn is_enough(request: Request, school: School, plan: Plan, added: Shortfall) -> Bool {
   var next = Request {
     ..request,

@@ -38,6 +38,32 @@ test "a mistake in the request is named, and nothing is planned" with scenarios 
   })
 }
 
+fn with_record(serials: Str, record: Str) -> Text {
+  """
+    \{"round": 5, "models": \{"T440": \{"kind": "laptop", "watts": 45}}, "donors": \{"Bank": []},
+     "inventory": [\{"donor": "Bank", "model": "T440", "serials": [{serials}]}],
+     "schools": [\{"name": "Hilltop", "region": "North", "pupils": 80, "class_size": 4,
+       "working_computers": 0, "supply": "grid", "available_watts": 500}],
+     "delivered": [\{"school": "Lakeside", "round": 2, "donor": "City Library",
+       "model": "Chromebook 11", "serials": ["C1", "C2"]}{record}]}
+    """
+}
+
+test "a serial number that has gone, or went twice, is refused whatever the options"
+    with scenarios {
+  options = each("", "--json")
+  again = `, {"school": "Hilltop", "round": 3, "donor": "City Library", "model": "Chromebook 11", `
+    + `"serials": ["C3", "c2 "]}`
+  (input, message) = each(
+    (with_record(`"T1", "c1", "T3"`, ""), `the serial number "c1" went to Lakeside in round 2`),
+    (with_record("", again), `the serial number "c2 " is listed twice`),
+  )
+  with_tool(() => {
+    expect run_command(options, input: input)
+      == CommandResult { exit_code: 1, stderr: "classrooms: {message}\n" }
+  })
+}
+
 test "a misspelled field is refused, since its default would hide the loss" {
   typo = example.replace("waiting_credit", "wating_credit")
   expect output_for(typo, false) fails json.Error { .. }

@@ -1,7 +1,7 @@
 // What every plan promises, in terms of the request alone. Nothing here runs, and nothing here
 // calls the code that it judges.
 import ./plan { Item, Plan, Shipment, Waiting }
-import ./request { Batch, Condition, Name, Policy, Request, School }
+import ./request { Batch, Condition, Delivery, Name, Policy, Request, School }
 import ./spelling
 
 // A request gets a plan just when this holds. It shares `spelling.key`, which is only tested.
@@ -9,11 +9,15 @@ pub spec fn is_valid(request: Request) -> Bool {
   (every batch in request.inventory {
     request.models.has(batch.model) and request.donors.has(batch.donor)
   })
-    and serials_in(request.inventory).all_distinct(serial => spelling.key(serial))
+    and (serials_in(request.inventory) + serials_gone(request.delivered)).all_distinct(
+      serial => spelling.key(serial)
+    )
     and request.schools.all_distinct(school => spelling.key(school.name))
 }
 
 pub spec fn serials_in(batches: [Batch]) -> [Name] { batches.flat_map(batch => batch.serials) }
+
+pub spec fn serials_gone(record: [Delivery]) -> [Name] { record.flat_map(entry => entry.serials) }
 
 pub spec fn are_kept(request: Request, plan: Plan) -> Bool {
   no_serial_is_listed_twice(plan)

@@ -1,4 +1,5 @@
-// What the charity knows before a round of shipments: its stock, its donors and its schools.
+// What the charity knows before a round of shipments: its stock, its donors, its schools and what
+// has already gone.
 
 pub module
 
@@ -12,11 +13,13 @@ pub type Positive = Int where 1 <= it <= 1_000_000_000
 pub type Name = Text where not spelling.is_blank(it), "can't be blank"
 
 pub data Request {
+  round: Positive = 1,
   policy: Policy = Policy {},
   models: Map<Text, Model>,
   donors: Map<Text, List<Condition>>,  // A school has to meet all of a donor's conditions.
   inventory: List<Batch>,
   schools: List<School>,
+  delivered: List<Delivery> = [],  // The record, which keeps a machine from being shipped again.
 }
 
 pub Request is Json
@@ -44,6 +47,9 @@ pub type Condition =
 // Working units of one model from one donor.
 pub data Batch { donor: Text, model: Text, serials: List<Name> }
 
+// Units of one model from one donor that have gone. It may name what's no longer listed.
+pub data Delivery { school: Text, round: Positive, donor: Text, model: Text, serials: List<Name> }
+
 pub data School {
   name: Name,
   region: Text,
@@ -63,6 +69,7 @@ pub type Mistake =
   | unknown_donor(Text)
   | repeated_serial(Text)
   | repeated_school(Text)
+  | already_delivered(serial: Text, school: Text, round: Positive)
 
 pub Mistake is Shown {
   fn text(self) -> Text {
@@ -71,6 +78,8 @@ pub Mistake is Shown {
       :unknown_donor(name) => "the inventory's donor \"{name}\" isn't listed under donors"
       :repeated_serial(serial) => "the serial number \"{serial}\" is listed twice"
       :repeated_school(name) => "the school \"{name}\" is listed twice"
+      :already_delivered(serial, school, round) =>
+        "the serial number \"{serial}\" went to {school} in round {round}"
     }
   }
 }
@@ -79,6 +88,7 @@ pub Mistake is Shown {
 pub fn Request.validate(self) fails Mistake {
   claim succeeds == promises.is_valid(self)
 
+  gone = index_by_serial(@delivered)
   var serials = Set<Text>()
   for at, batch in @inventory {
     invariant every done in @inventory[..at] { @models.has(done.model) and @donors.has(done.donor) }
@@ -91,7 +101,12 @@ pub fn Request.validate(self) fails Mistake {
     for position, serial in batch.serials {
       invariant has_a_key_for_each(serials, earlier + batch.serials[..position])
 
-      if not serials.add(spelling.key(serial)) { fail :repeated_serial(serial) }
+      key = spelling.key(serial)
+      if gone.get(key) is some(entry) {
+        fail :already_delivered(serial, @delivered[entry].school, @delivered[entry].round)
+      }
+
+      if not serials.add(key) { fail :repeated_serial(serial) }
     }
   }
 
@@ -99,6 +114,20 @@ pub fn Request.validate(self) fails Mistake {
   for school in @schools {
     if not names.add(spelling.key(school.name)) { fail :repeated_school(school.name) }
   }
+}
+
+// Maps the key of each serial number in the record to the position of its entry.
+fn index_by_serial(record: [Delivery]) -> Map<Text, Size> fails Mistake {
+  var positions = Map<Text, Size>()
+  for at, entry in record {
+    for serial in entry.serials {
+      key = spelling.key(serial)
+      if positions.has(key) { fail :repeated_serial(serial) }
+      positions[key] = at
+    }
+  }
+
+  positions
 }
 
 spec fn has_a_key_for_each(keys: Set<Text>, names: [Name]) -> Bool {

@@ -1,5 +1,5 @@
 import unicode
-import ./samples { batch, request_for, school }
+import ./samples { batch, delivery, request_for, school }
 
 const small = """
   \{
@@ -21,6 +21,7 @@ test "a request is read from JSON" {
   read.validate()
   expect read.donors.get("Bank") == [Condition.regions(["North"])]
   expect read.schools[0].waiting_credit == 0 and read.policy.pupils_per_seat == 2
+  expect read.round == 1 and read.delivered.is_empty()
 }
 
 test "impossible figures are refused where they come in" {
@@ -110,4 +111,36 @@ test "any letter, digit or sign does" {
   }
 
   expect not are_one_machine("SN1", "SN 1")
+}
+
+fn with_record(record: [Delivery], in_stock: [Name]) -> Request {
+  inventory = [batch(2, "led"), Batch { donor: "open", model: "laptop", serials: copy in_stock }]
+  Request { ..request_for([], inventory), delivered: copy record }
+}
+
+test "a serial number that has gone is refused, as it's spelled in the inventory" {
+  record = [delivery("Hill", 1, ["A"]), delivery("Lake", 9, ["B", "SN 1"]), delivery("Elm", 2, [])]
+  again = each("SN 1", " sn 1", "\u{feff}SN\u{a0}1")
+  expect with_record(record, ["SN1", again]).validate() fails :already_delivered(again, "Lake", 9)
+  expect with_record(record, ["SN1"]).validate() succeeds
+}
+
+test "a serial number can't be in the record twice, in one entry or in two" {
+  again = each("SN 1", "sn 1 ", "SN 1\u{200b}")
+  in_one = [delivery("Hill", 1, ["SN 1", again])]
+  in_two = [delivery("Hill", 1, ["SN 1"]), delivery("Lake", 2, [again])]
+  expect with_record(in_one, []).validate() fails :repeated_serial(again)
+  expect with_record(in_two, []).validate() fails :repeated_serial(again)
+}
+
+test "rounds count from 1, and a serial number in the record can't be blank" {
+  entry = `{"school": "Elm", "round": 7, "donor": "Mill", "model": "T0", "serials": ["B1"]}`
+  (round, listed, path) = each(
+    (1, entry, "accepted"),
+    (0, entry, "round"),
+    (1_000_000_001, entry, "round"),
+    (1, entry.replace("7", "0"), "delivered[0].round"),
+    (1, entry.replace("B1", " "), "delivered[0].serials[0]"),
+  )
+  expect refused_at(`"models"`, "\"round\": {round}, \"delivered\": [{listed}], \"models\"") == path
 }

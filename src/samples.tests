@@ -1,5 +1,5 @@
 // Builds small requests for the tests.
-import ./request { Amount, Batch, Condition, Model, Positive, Request, School }
+import ./request { Amount, Batch, Condition, Delivery, Model, Name, Positive, Request, School }
 
 pub const models: Map<Text, Model> = Map.of_pairs([
   ("tower", Model { kind: :desktop, watts: 100, connectors: [:vga, :dvi] }),
@@ -36,6 +36,11 @@ pub fn solar(name: Str, watts: Amount = 100, class_size: Positive = 4) -> School
 
 pub fn batch(count: Int, model: Str, donor: Str = "open") -> Batch {
   Batch { donor, model, serials: List.filled_by(count, i => "{donor}-{model}-{i + 1}") }
+}
+
+// Its donor and its model aren't among those listed.
+pub fn delivery(name: Str, round: Positive, serials: [Name]) -> Delivery {
+  Delivery { school: name, round, donor: "former", model: "retired", serials: copy serials }
 }
 
 pub fn request_for(schools: [School], inventory: [Batch]) -> Request {
