@@ -12,7 +12,7 @@ pub fn passes(request: Request, plan: Plan) -> Bool {
 
   unshipped = items_in(plan.unshipped)
   items = plan.shipments.flat_map(shipment => shipment.computers + shipment.monitors) + unshipped
-  ranked = ranking.rank(request.schools)
+  ranked = ranking.rank(request.policy, request.schools)
   has_no_repeats(items)
     and have_same_items(items, items_in(request.inventory))
     and suit_their_schools(request, ranked, plan.shipments)
@@ -142,7 +142,7 @@ fn ranks_follow_need(request: Request, plan: Plan) -> Bool {
   proved require promises.names_are_distinct(request)
   claim if result { promises.ranks_follow_need(request, plan) }
 
-  ranked = ranking.rank(request.schools)
+  ranked = ranking.rank(request.policy, request.schools)
   plan.shipments.all(shipment => has_rank(ranked, shipment.school, shipment.rank))
     and plan.waiting.all(entry => has_rank(ranked, entry.school, entry.rank))
     and are_rising(plan.shipments.map(shipment => shipment.rank))

@@ -1,6 +1,7 @@
 import ./classroom { Needs }
 import ./classrooms
 import ./plain
+import ./request { Policy }
 import ./rounds { Rounds }
 import ./samples { batch, request_for, school }
 
@@ -138,6 +139,11 @@ test "each slip in the ranks is caught" {
   }
 
   expect not passes(sample_request(), plan)
+}
+
+test "a plan that ranks an overdue school by its need is caught" {
+  expect not passes(Request { ..sample_request(), policy: Policy { overdue_at: 3 } }, sound_plan())
+  expect passes(Request { ..sample_request(), policy: Policy { overdue_at: 4 } }, sound_plan())
 }
 
 // The plan that comes of leaving one school out of the search.

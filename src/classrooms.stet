@@ -11,7 +11,7 @@ import ./request { Mistake, Request }
 import ./shortfalls
 import ./stock { Applicant, Shelf, Stock }
 
-// Gives each school at most one classroom, starting with the neediest.
+// Gives each school at most one classroom, starting with the overdue and then the neediest.
 pub fn allocate(request: Request) -> Plan fails Mistake {
   claim succeeds == promises.is_valid(request)
   claim if succeeds { promises.are_kept(request, result) }
@@ -23,7 +23,7 @@ pub fn allocate(request: Request) -> Plan fails Mistake {
 }
 
 fn draw_up(request: Request) -> Plan {
-  ranked = ranking.rank(request.schools)
+  ranked = ranking.rank(request.policy, request.schools)
   applicants = List.filled_by(ranked.size, at => Applicant.new(request, ranked[at], at + 1))
   var stock = Stock.new(request)
   stock.save_for_solar(applicants)
@@ -47,7 +47,7 @@ data Round {
 
 // A solar site with power to spare can take the only computers that a weaker site could run. So if
 // a site is left waiting, this also tries sending ordinary computers to the sites that can run
-// them, and keeps whichever round serves the neediest site that the other doesn't.
+// them, and keeps whichever round serves the highest-ranked site that the other doesn't.
 fn best_round(stock: Stock, applicants: [Applicant]) -> Round {
   sites = applicants.filter(applicant => applicant.school.supply is :solar)
   usual = deal(stock, applicants, Set())

@@ -5,8 +5,8 @@ import ./rounds { Rounds }
 import ./samples { batch, request_for, school, solar }
 
 // Sums up a plan as "a: 3 open-tower, 3 open-lcd; b waits".
-fn outcome(schools: [School], inventory: [Batch]) -> Text {
-  plan = allocate(request_for(schools, inventory))
+fn outcome(schools: [School], inventory: [Batch], policy: Policy = Policy {}) -> Text {
+  plan = allocate(Request { ..request_for(schools, inventory), policy })
   sent = plan.shipments.map(shipment => {
     var counts = Map<Text, Int>()
     for item in shipment.computers + shipment.monitors {
@@ -213,6 +213,38 @@ test "it doesn't get it back if two schools would gain and a needier one would l
     batch(8, "netbook", "northern"),
     batch(4, "led"),
   ]) == "a: 3 open-laptop; b: 4 open-mini, 4 open-led; c: 5 northern-netbook; d waits; e waits"
+}
+
+const after_three = Policy { overdue_at: 3 }
+
+// By need alone it would come last.
+fn overdue(listed: School) -> School {
+  School { ..listed, working_computers: 50, waiting_credit: 3 }
+}
+
+test "an overdue school is served before a needier one, and holds up nobody if it can't be" {
+  inventory = [batch(3, "laptop")]
+  expect outcome([school("a"), overdue(school("b"))], inventory) == "a: 3 open-laptop; b waits"
+  expect outcome([school("a"), overdue(school("b"))], inventory, after_three)
+    == "b: 3 open-laptop; a waits"
+  expect outcome([school("a"), overdue(school("b", 134))], inventory, after_three)
+    == "a: 3 open-laptop; b waits"
+}
+
+test "a solar site keeps its first call against an overdue school, unless that's a site too" {
+  inventory = [batch(3, "netbook")]
+  expect outcome([solar("a"), overdue(school("b"))], inventory, after_three)
+    == "a: 3 open-netbook; b waits"
+  expect outcome([solar("a"), overdue(solar("b"))], inventory, after_three)
+    == "b: 3 open-netbook; a waits"
+}
+
+test "a site yields for an overdue one, though a needier site then has to wait" {
+  first = School { ..solar("a", 500), waiting_credit: 4 }
+  schools = [first, overdue(solar("b", class_size: 6)), solar("c", class_size: 2)]
+  inventory = [batch(5, "netbook"), batch(3, "laptop")]
+  expect outcome(schools, inventory) == "a: 3 open-netbook; c: 2 open-netbook; b waits"
+  expect outcome(schools, inventory, after_three) == "a: 3 open-laptop; b: 4 open-netbook; c waits"
 }
 
 // What would be shipped and left if just these sites gave up their first call.

@@ -7,7 +7,7 @@ import ./request { Batch, Model, Request, School }
 import ./rounds { Rounds }
 import ./samples
 
-test "each school has the rank that its need gives it" (drawn: Rounds) {
+test "each school has the rank that its need and its credit give it" (drawn: Rounds) {
   for request in drawn.requests() {
     plan = allocate(request)
     for sent in plan.shipments { expect sent.rank == rank_of(request, sent.school) }

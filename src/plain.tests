@@ -17,17 +17,22 @@ pub fn model_of(request: Request, item: Item) -> read Model {
 }
 
 pub fn rank_of(request: Request, name: Str) -> Int {
-  own = rank_key(named(request, name))
-  request.schools.count(school => rank_key(school) <= own)
+  own = rank_key(request, named(request, name))
+  request.schools.count(school => rank_key(request, school) <= own)
+}
+
+pub fn is_overdue(request: Request, school: School) -> Bool {
+  school.waiting_credit >= (request.policy.overdue_at else return false)
 }
 
 // No generated school has over three working computers, so pupils per six of them is exact.
-fn rank_key(school: School) -> (Int, Int, Int, Text) {
+fn rank_key(request: Request, school: School) -> (Int, Int, Int, Int, Text) {
   require school.working_computers <= 3
 
   working = school.working_computers
   need = if working == 0 { Int.max_value() } else { 6 * school.pupils / working }
-  (-need, -school.waiting_credit, -school.pupils, school.name)
+  queue = if is_overdue(request, school) { -school.waiting_credit } else { Int.max_value() }
+  (queue, -need, -school.waiting_credit, -school.pupils, school.name)
 }
 
 pub fn computers_for(request: Request, school: School) -> Int {
@@ -102,8 +107,8 @@ pub fn had_first_call(request: Request, sent: Shipment) -> Bool {
   named(request, sent.school).supply is :solar and is_low_power(request, sent.computers[0])
 }
 
-// True if a classroom for the school is unshipped, or went to less needy schools with no first
-// call.
+// True if a classroom for the school is unshipped, or went to schools of lower rank with no
+// first call.
 pub fn missed_its_turn(request: Request, plan: Plan, name: Str) -> Bool {
   within_reach = undoing(plan, sent => {
     rank_of(request, sent.school) > rank_of(request, name) and not had_first_call(request, sent)
@@ -112,7 +117,7 @@ pub fn missed_its_turn(request: Request, plan: Plan, name: Str) -> Bool {
   can_equip(request, named(request, name), within_reach)
 }
 
-// True if it's a solar site, and the first calls of needier ones left it a low-power classroom.
+// True if it's a solar site, and the first calls of those above it left it a low-power classroom.
 pub fn could_call_first(request: Request, plan: Plan, name: Str) -> Bool {
   school = named(request, name)
   if school.supply is :grid { return false }

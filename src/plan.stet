@@ -17,7 +17,7 @@ pub Plan is Json
 // The computers are all of one model and each monitor fits them all, so any can be the spares.
 pub data Shipment {
   school: Text,
-  rank: Int,  // The neediest school is 1.
+  rank: Int,  // The first in line is 1.
   seats: Int,
   spares: Int,
   watts: Int,  // What it draws with everything plugged in, including the spares.

@@ -153,17 +153,26 @@ pub spec fn ranks_follow_need(request: Request, plan: Plan) -> Bool {
 
 pub spec fn has_rank(request: Request, name: Str, rank: Int) -> Bool {
   any school in request.schools {
-    school.name == name and rank == rank_of(request.schools, school)
+    school.name == name and rank == rank_of(request.policy, request.schools, school)
   }
 }
 
-pub spec fn rank_of(schools: [School], school: School) -> Int {
-  1 + schools.count(other => comes_before(other, school))
+pub spec fn rank_of(policy: Policy, schools: [School], school: School) -> Int {
+  1 + schools.count(other => comes_before(policy, other, school))
 }
 
-pub spec fn comes_before(a: School, b: School) -> Bool {
+pub spec fn comes_before(policy: Policy, a: School, b: School) -> Bool {
+  if is_overdue(policy, a) != is_overdue(policy, b) { return is_overdue(policy, a) }
+  if is_overdue(policy, a) and a.waiting_credit != b.waiting_credit {
+    return a.waiting_credit > b.waiting_credit
+  }
+
   if is_needier(a, b) or is_needier(b, a) { return is_needier(a, b) }
   (-a.waiting_credit, -a.pupils, a.name) < (-b.waiting_credit, -b.pupils, b.name)
+}
+
+pub spec fn is_overdue(policy: Policy, school: School) -> Bool {
+  policy.overdue_at is some(least) and least <= school.waiting_credit
 }
 
 // True if `a` has more pupils per working computer than `b`. The fractions are cross-multiplied, so

@@ -1,53 +1,70 @@
 // The order in which schools are served.
 import ./promises { comes_before, is_needier, rank_of }
-import ./request { School }
+import ./request { Policy, School }
 
-spec fn has_priority(a: School, b: School) -> Bool {
+spec fn has_priority(policy: Policy, a: School, b: School) -> Bool {
+  // If either is overdue, the one with more credit is.
+  if (promises.is_overdue(policy, a) or promises.is_overdue(policy, b))
+      and a.waiting_credit != b.waiting_credit {
+    return a.waiting_credit > b.waiting_credit
+  }
+
   is_needier(a, b) or (not is_needier(b, a) and a.waiting_credit > b.waiting_credit)
 }
 
-// Puts the neediest first. Ties go to more waiting credit, then to more pupils, and then by name.
-pub fn rank(schools: [School]) -> List<School> {
+pub fn is_overdue(policy: Policy, school: School) -> Bool {
+  claim result == promises.is_overdue(policy, school)
+
+  policy.overdue_at is some(threshold) and school.waiting_credit >= threshold
+}
+
+// Puts overdue schools first, from the most credit down, and otherwise the neediest. Ties go to
+// more waiting credit, then to more pupils, and then by name.
+pub fn rank(policy: Policy, schools: [School]) -> List<School> {
   claim is_permutation(result, schools)
   claim every later in 0..result.size {
-    every earlier in 0..later { not has_priority(result[later], result[earlier]) }
+    every earlier in 0..later { not has_priority(policy, result[later], result[earlier]) }
   }
 
   claim if schools.all_distinct(school => school.name) {
-    every at, school in result { rank_of(schools, school) == at + 1 }
+    every at, school in result { rank_of(policy, schools, school) == at + 1 }
   }
 
   var ranked = copy schools
-  ranked.sort_with(goes_first)
+  ranked.sort_with((a, b) => goes_first(policy, a, b))
   prove if schools.all_distinct(school => school.name) {
-    every at in 0..ranked.size { rank_of(schools, ranked[at]) == at + 1 }
+    every at in 0..ranked.size { rank_of(policy, schools, ranked[at]) == at + 1 }
   } by {
     prove every later in 0..ranked.size {
-      every earlier in 0..later { comes_before(ranked[earlier], ranked[later]) }
+      every earlier in 0..later { comes_before(policy, ranked[earlier], ranked[later]) }
     }
 
-    prove every at in 0..ranked.size { rank_of(schools, ranked[at]) == at + 1 } by {
-      position_gives_rank(schools, ranked, at)
+    prove every at in 0..ranked.size { rank_of(policy, schools, ranked[at]) == at + 1 } by {
+      position_gives_rank(policy, schools, ranked, at)
     }
   }
 
   ranked
 }
 
-proof fn position_gives_rank(schools: [School], ranked: [School], at: Int) {
+proof fn position_gives_rank(policy: Policy, schools: [School], ranked: [School], at: Int) {
   require is_permutation(ranked, schools), 0 <= at < ranked.size
   require every later in 0..ranked.size {
-    every earlier in 0..later { comes_before(ranked[earlier], ranked[later]) }
+    every earlier in 0..later { comes_before(policy, ranked[earlier], ranked[later]) }
   }
 
-  claim rank_of(schools, ranked[at]) == at + 1
+  claim rank_of(policy, schools, ranked[at]) == at + 1
 
-  prove ranked[..at].count(other => comes_before(other, ranked[at])) == at
-  prove ranked[at..].count(other => comes_before(other, ranked[at])) == 0
-  prove ranked.count(other => comes_before(other, ranked[at])) == at
+  prove ranked[..at].count(other => comes_before(policy, other, ranked[at])) == at
+  prove ranked[at..].count(other => comes_before(policy, other, ranked[at])) == 0
+  prove ranked.count(other => comes_before(policy, other, ranked[at])) == at
 }
 
-fn goes_first(a: School, b: School) -> Bool {
+fn goes_first(policy: Policy, a: School, b: School) -> Bool {
+  overdue_credit_of_a = if is_overdue(policy, a) { a.waiting_credit } else { 0 }
+  overdue_credit_of_b = if is_overdue(policy, b) { b.waiting_credit } else { 0 }
+  if overdue_credit_of_a != overdue_credit_of_b { return overdue_credit_of_a > overdue_credit_of_b }
+
   need_of_a = a.pupils * b.working_computers
   need_of_b = b.pupils * a.working_computers
   if need_of_a != need_of_b { return need_of_a > need_of_b }

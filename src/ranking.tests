@@ -10,7 +10,9 @@ fn school(name: Str, pupils: Positive, working_computers: Amount, credit: Amount
   }
 }
 
-fn order(schools: [School]) -> Text { rank(schools).map(ranked => ranked.name).join(" ") }
+fn order(schools: [School], overdue_at: Positive? = none) -> Text {
+  rank(Policy { overdue_at }, schools).map(ranked => ranked.name).join(" ")
+}
 
 test "more pupils per working computer comes first, whatever the credit" {
   expect order([school("a", 900, 30, 9), school("b", 100, 2), school("c", 5, 0)]) == "c b a"
@@ -29,6 +31,26 @@ test "ties go to credit, then to pupils, then by name" {
     school("b", 200, 2 * per_100),
     school("e", 100, per_100, 1),
   ]) == "e b c d"
+}
+
+test "overdue schools come first, from the most credit down, and then in the usual order" {
+  schools = [
+    school("a", 400, 0, 2),
+    school("b", 200, 10, 3),
+    school("c", 100, 10, 4),
+    school("d", 300, 10, 3),
+    school("e", 100, 20, 9),
+    school("f", 500, 1),
+  ]
+  expect order(schools) == "a f d b c e"
+  expect order(schools, 10) == "a f d b c e"
+  expect order(schools, 9) == "e a f d b c"
+  expect order(schools, 3) == "e c d b a f"
+}
+
+test "overdue schools with the same credit and need go by pupils, and then by name" {
+  expect order([school("c", 100, 1, 5), school("b", 100, 1, 5), school("d", 200, 2, 5)], 1)
+    == "d b c"
 }
 
 expect order([]) == ""

@@ -28,6 +28,7 @@ pub data Policy {
   pupils_per_seat: Positive = 2,
   seats_per_spare: Positive = 10,
   low_power_watts: Amount = 30,  // A computer that draws at most this is saved for solar sites.
+  overdue_at: Positive? = none,  // A school with at least this much credit is overdue.
 }
 
 // Any two units of a model are interchangeable. `watts` is the most that one of them draws.

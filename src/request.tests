@@ -144,3 +144,8 @@ test "rounds count from 1, and a serial number in the record can't be blank" {
   )
   expect refused_at(`"models"`, "\"round\": {round}, \"delivered\": [{listed}], \"models\"") == path
 }
+
+test "a school can't be overdue with no credit" {
+  expect refused_at(`"models"`, `"policy": {"overdue_at": 0}, "models"`) == "policy.overdue_at"
+  expect refused_at(`"models"`, `"policy": {"overdue_at": 1}, "models"`) == "accepted"
+}

@@ -81,6 +81,7 @@ pub fn varied_request(edit rng: Rng) -> Request {
     pupils_per_seat: rng.between(1, 3),
     seats_per_spare: rng.between(1, 4),
     low_power_watts: rng.between(0, 7),
+    overdue_at: if rng.chance(0.5) { rng.between(1, 3) } else { none },
   }
 
   var models = Map<Text, Model>()
@@ -128,7 +129,7 @@ fn varied_school(edit rng: Rng, name: Str, policy: Policy) -> School {
     working_computers: rng.between(0, 3),
     supply: if rng.chance(0.6) { :solar } else { :grid },
     available_watts: rng.between(0, 14 * (most_seats + 1)),
-    waiting_credit: rng.between(0, 2),
+    waiting_credit: rng.between(0, 3),
   }
 }
 
