@@ -19,6 +19,7 @@ pub fn passes(request: Request, plan: Plan) -> Bool {
     and describe_their_schools(request, ranked, plan.waiting)
     and lists_everyone(request, plan)
     and ranks_follow_need(request, plan)
+    and marks_just_the_overdue(request, plan)
     and turns.pass_nobody_over(request, ranked, plan, unshipped)
 }
 
@@ -147,6 +148,15 @@ fn ranks_follow_need(request: Request, plan: Plan) -> Bool {
     and plan.waiting.all(entry => has_rank(ranked, entry.school, entry.rank))
     and are_rising(plan.shipments.map(shipment => shipment.rank))
     and are_rising(plan.waiting.map(entry => entry.rank))
+}
+
+fn marks_just_the_overdue(request: Request, plan: Plan) -> Bool {
+  claim if result { promises.marks_just_the_overdue(request, plan) }
+
+  overdue = request.schools.filter(school => ranking.is_overdue(request.policy, school))
+  names = Set.of(overdue.map(school => school.name))
+  plan.shipments.all(shipment => shipment.is_overdue == names.has(shipment.school))
+    and plan.waiting.all(entry => entry.is_overdue == names.has(entry.school))
 }
 
 fn has_rank(ranked: [School], name: Str, rank: Int) -> Bool {

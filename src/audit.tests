@@ -142,8 +142,25 @@ test "each slip in the ranks is caught" {
 }
 
 test "a plan that ranks an overdue school by its need is caught" {
-  expect not passes(Request { ..sample_request(), policy: Policy { overdue_at: 3 } }, sound_plan())
+  var marked = sound_plan()
+  marked.waiting[0].is_overdue = true
+  expect not passes(Request { ..sample_request(), policy: Policy { overdue_at: 3 } }, marked)
   expect passes(Request { ..sample_request(), policy: Policy { overdue_at: 4 } }, sound_plan())
+}
+
+test "a wrong or missing overdue mark is caught" {
+  var request = Request { ..sample_request(), policy: Policy { overdue_at: each(3, 4) } }
+  request.schools[1].waiting_credit = 3
+  request.schools[2].available_watts = 0
+  var plan = classrooms.allocate(request)
+  edit mark = if each(true, false) {
+    plan.shipments[0].is_overdue
+  } else {
+    plan.waiting[0].is_overdue
+  }
+
+  mark = not mark
+  expect not passes(request, plan)
 }
 
 // The plan that comes of leaving one school out of the search.

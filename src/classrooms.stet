@@ -139,6 +139,7 @@ fn ship(edit stock: Stock, applicant: Applicant, offer: Offer) -> Shipment {
   Shipment {
     school: applicant.school.name,
     rank: applicant.rank,
+    is_overdue: applicant.is_overdue,
     seats: applicant.needs.seats,
     spares: applicant.needs.spares,
     watts: offer.watts,
@@ -151,6 +152,7 @@ fn keep_waiting(stock: Stock, applicant: Applicant) -> Waiting {
   Waiting {
     school: applicant.school.name,
     rank: applicant.rank,
+    is_overdue: applicant.is_overdue,
     waiting_credit: applicant.school.waiting_credit,
     needs: applicant.needs,
     lacks: shortfalls.shortfalls_of(stock, applicant),

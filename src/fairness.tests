@@ -15,6 +15,17 @@ test "each school has the rank that its need and its credit give it" (drawn: Rou
   }
 }
 
+test "just the overdue schools are marked, whether they're served or not" (drawn: Rounds) {
+  for request in drawn.requests() {
+    plan = allocate(request)
+    marks = plan.shipments.map(sent => (sent.school, sent.is_overdue))
+      + plan.waiting.map(entry => (entry.school, entry.is_overdue))
+    for (name, is_marked) in marks {
+      expect is_marked == plain.is_overdue(request, named(request, name))
+    }
+  }
+}
+
 test "no school waits while its classroom is unused, or goes to less needy schools" (
   drawn: Rounds,
 ) {

@@ -24,6 +24,40 @@ test "--json prints the library's plan" with scenarios {
   })
 }
 
+// Lays out JSON as the command does.
+fn laid_out(text: Str) -> Text { json.pretty(json.parse(text).root().json()) + "\n" }
+
+test "in JSON, only an overdue school has a mark, which follows its rank" with scenarios {
+  input = """
+    \{"policy": \{"overdue_at": 2}, "models": \{"Netbook": \{"kind": "laptop", "watts": 15}},
+     "donors": \{"Bank": []},
+     "inventory": [\{"donor": "Bank", "model": "Netbook", "serials": ["N1", "N2", "N3"]}],
+     "schools": [
+       \{"name": "Lakeside", "region": "North", "pupils": 300, "class_size": 4,
+        "working_computers": 0, "supply": "solar", "available_watts": 100, "waiting_credit": 1},
+       \{"name": "Market Road", "region": "North", "pupils": 100, "class_size": 4,
+        "working_computers": 5, "supply": "grid", "available_watts": 500, "waiting_credit": 2}]}
+    """
+  plan = """
+    \{"shipments": [\{"school": "Lakeside", "rank": 2, "seats": 2, "spares": 1, "watts": 45,
+       "computers": [
+         \{"serial": "N1", "model": "Netbook", "donor": "Bank"},
+         \{"serial": "N2", "model": "Netbook", "donor": "Bank"},
+         \{"serial": "N3", "model": "Netbook", "donor": "Bank"}],
+       "monitors": []}],
+     "waiting": [\{"school": "Market Road", "rank": 1, "overdue": true, "waiting_credit": 2,
+       "needs": \{"seats": 2, "spares": 1},
+       "lacks": [\{"model": "Netbook", "computers": 3, "computers_ruled_out": 0, "monitors": 0,
+         "watts": 0}]}],
+     "unshipped": []}
+    """
+  with_tool(() => {
+    expect run_command("--json", input: input) == CommandResult { stdout: laid_out(plan) }
+    both = run_command("--json", input: input.replace(`"overdue_at": 2`, `"overdue_at": 1`))
+    expect both.stdout == laid_out(plan.replace(`"rank": 2,`, `"rank": 2, "overdue": true,`))
+  })
+}
+
 test "a mistake in the request is named, and nothing is planned" with scenarios {
   (before, after, message) = each(
     (`"M2"`, `"d1"`, `the serial number "d1" is listed twice`),

@@ -18,6 +18,7 @@ pub Plan is Json
 pub data Shipment {
   school: Text,
   rank: Int,  // The first in line is 1.
+  is_overdue: Bool = false,
   seats: Int,
   spares: Int,
   watts: Int,  // What it draws with everything plugged in, including the spares.
@@ -25,14 +26,25 @@ pub data Shipment {
   monitors: List<Item>,
 }
 
+pub Shipment is Json {
+  is_overdue as "overdue"
+  omits_defaults = true
+}
+
 pub data Item { serial: Text, model: Text, donor: Text }
 
 pub data Waiting {
   school: Text,
   rank: Int,
+  is_overdue: Bool = false,
   waiting_credit: Int,
   needs: Needs,
   lacks: List<Shortfall>,  // These are alternatives: making up any one of them is enough.
+}
+
+pub Waiting is Json {
+  is_overdue as "overdue"
+  omits_defaults = true
 }
 
 // What has to be added to the unshipped stock to give one school a classroom of `model`.

@@ -31,6 +31,7 @@ pub spec fn are_kept(request: Request, plan: Plan) -> Bool {
     and names_are_distinct(request)
     and nobody_is_dropped(request, plan)
     and ranks_follow_need(request, plan)
+    and marks_just_the_overdue(request, plan)
     and nobody_is_passed_over(request, plan)
 }
 
@@ -169,6 +170,19 @@ pub spec fn comes_before(policy: Policy, a: School, b: School) -> Bool {
 
   if is_needier(a, b) or is_needier(b, a) { return is_needier(a, b) }
   (-a.waiting_credit, -a.pupils, a.name) < (-b.waiting_credit, -b.pupils, b.name)
+}
+
+pub spec fn marks_just_the_overdue(request: Request, plan: Plan) -> Bool {
+  (every shipment in plan.shipments {
+    shipment.is_overdue == names_an_overdue_school(request, shipment.school)
+  })
+    and every entry in plan.waiting {
+      entry.is_overdue == names_an_overdue_school(request, entry.school)
+    }
+}
+
+spec fn names_an_overdue_school(request: Request, name: Str) -> Bool {
+  any school in request.schools { school.name == name and is_overdue(request.policy, school) }
 }
 
 pub spec fn is_overdue(policy: Policy, school: School) -> Bool {

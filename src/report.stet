@@ -33,7 +33,8 @@ fn section(title: Str, entries: [List<Text>]) -> List<Text> {
 
 fn shipment_lines(shipment: Shipment) -> List<Text> {
   size = classroom_size(shipment.seats, shipment.spares)
-  heading: List<Text> = ["#{shipment.rank} {shipment.school}: {size}, {shipment.watts} W"]
+  school = label(shipment.rank, shipment.school, shipment.is_overdue)
+  heading: List<Text> = ["{school}: {size}, {shipment.watts} W"]
   heading + item_lines(shipment.computers + shipment.monitors)
 }
 
@@ -51,9 +52,8 @@ fn item_lines(items: [Item]) -> List<Text> {
 
 fn waiting_lines(entry: Waiting) -> List<Text> {
   size = classroom_size(entry.needs.seats, entry.needs.spares)
-  var lines: List<Text> = [
-    "#{entry.rank} {entry.school}: needs {size}, waiting credit {entry.waiting_credit}",
-  ]
+  school = label(entry.rank, entry.school, entry.is_overdue)
+  var lines: List<Text> = ["{school}: needs {size}, waiting credit {entry.waiting_credit}"]
   if entry.lacks.is_empty() {
     lines.push("  lacks {entry.needs.computers()} computers of one model")
   }
@@ -80,6 +80,10 @@ fn describe(lack: Shortfall) -> Text {
   if lack.watts > 0 { parts.push("{lack.watts} W of power") }
 
   "{parts.join(" and ")}, for a set of {lack.model}"
+}
+
+fn label(rank: Int, school: Str, is_overdue: Bool) -> Text {
+  "#{rank} {school}{if is_overdue { " (overdue)" } else { "" }}"
 }
 
 fn classroom_size(seats: Int, spares: Int) -> Text {

@@ -1,5 +1,5 @@
 import ./classrooms { allocate }
-import ./request { Request }
+import ./request { Batch, Model, Policy, Request, School }
 import ./samples { batch, request_for, school }
 
 test "a report has packing lists, the waiting list and what's left" {
@@ -25,6 +25,51 @@ test "a report has packing lists, the waiting list and what's left" {
     STILL IN STOCK
       1 x netbook from northern
       3 x tower from open
+
+    """
+}
+
+test "an overdue school is marked, served or waiting" {
+  figures = [
+    ("Ash", 400, 0, 500, 2),
+    ("Birch", 200, 10, 500, 3),
+    ("Cedar", 100, 10, 500, 4),
+    ("Dale", 300, 10, 500, 3),
+    ("Elm", 100, 20, 100, 9),
+  ]
+  request = Request {
+    policy: Policy { overdue_at: 3 },
+    models: Map.of_pairs([("T440", Model { kind: :laptop, watts: 45 })]),
+    donors: Map.of_pairs([("Bank", [])]),
+    inventory: [
+      Batch { donor: "Bank", model: "T440", serials: List.filled_by(6, at => "T{at + 1}") },
+    ],
+    schools: figures.map(((name, pupils, working_computers, watts, waiting_credit)) => {
+      School { ..school(name, watts), pupils, working_computers, waiting_credit }
+    }),
+  }
+
+  expect render(allocate(request)) == """
+    SHIPMENTS
+    #2 Cedar (overdue): 2 seats and 1 spare, 135 W
+      3 x T440 from Bank
+        T1, T2, T3
+
+    #3 Dale (overdue): 2 seats and 1 spare, 135 W
+      3 x T440 from Bank
+        T4, T5, T6
+
+    WAITING
+    #1 Elm (overdue): needs 2 seats and 1 spare, waiting credit 9
+      lacks 3 computers and 35 W of power, for a set of T440
+
+    #4 Birch (overdue): needs 2 seats and 1 spare, waiting credit 3
+      lacks 3 computers, for a set of T440
+
+    #5 Ash: needs 2 seats and 1 spare, waiting credit 2
+      lacks 3 computers, for a set of T440
+
+    STILL IN STOCK: none
 
     """
 }

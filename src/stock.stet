@@ -1,6 +1,7 @@
 // The warehouse during a round, arranged so that a search counts lots and not single machines.
 import ./classroom { Needs, Units }
 import ./plan { Item }
+import ./ranking
 import ./request { Batch, Model, Name, Positive, Request, School }
 
 // All the units of one model from one donor.
@@ -31,11 +32,23 @@ pub data Pick { lot: Size, count: Size }
 pub type Stock { pub readonly lots: List<Lot>, pub readonly shelves: List<Shelf> }
 
 // A school, with what every search needs to know about it.
-pub data Applicant { school: School, rank: Int, needs: Needs, allowed_donors: List<Bool> }
+pub data Applicant {
+  school: School,
+  rank: Int,
+  is_overdue: Bool,
+  needs: Needs,
+  allowed_donors: List<Bool>,
+}
 
 pub fn Applicant.new(request: Request, school: School, rank: Int) -> Applicant {
   allowed_donors = request.donors.map((_, conditions) => classroom.allows(conditions, school))
-  Applicant { school, rank, needs: classroom.needs_of(school, request.policy), allowed_donors }
+  Applicant {
+    school,
+    rank,
+    is_overdue: ranking.is_overdue(request.policy, school),
+    needs: classroom.needs_of(school, request.policy),
+    allowed_donors,
+  }
 }
 
 pub fn Applicant.may_have(self, lot: Lot) -> Bool { @allowed_donors[lot.donor_index] }
