@@ -3,6 +3,7 @@
 pub module
 
 import ./audit
+import ./carry
 import ./offers { Offer }
 import ./plan { Plan, Shipment, Waiting }
 import ./promises
@@ -20,6 +21,11 @@ pub fn allocate(request: Request) -> Plan fails Mistake {
   plan = draw_up(request)
   if not audit.passes(request, plan) { panic("the plan breaks a promise, so none of it is safe") }
   plan
+}
+
+// Returns the request for the following round, supposing that this one's plan is shipped in full.
+pub fn next_request(request: Request) -> Request fails Mistake {
+  carry.over(request, allocate(request))
 }
 
 fn draw_up(request: Request) -> Plan {

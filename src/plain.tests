@@ -1,6 +1,6 @@
 // The rules, worked out slowly and machine by machine. This shares no code with the library.
 import ./plan { Item, Plan, Shipment }
-import ./request { Batch, Model, Request, School }
+import ./request { Batch, Delivery, Model, Request, School }
 
 pub fn items_in(batches: [Batch]) -> List<Item> {
   batches.flat_map(batch => {
@@ -131,4 +131,37 @@ pub fn could_call_first(request: Request, plan: Plan, name: Str) -> Bool {
 pub fn can_equip_with_low_power(request: Request, school: School, items: [Item]) -> Bool {
   thrifty = items.filter(item => is_low_power(request, item) or is_screen(request, item))
   can_equip(request, school, thrifty)
+}
+
+// No generated figure comes near a billion.
+pub fn next_request(request: Request, plan: Plan) -> Request {
+  var next = copy request
+  next.round += 1
+  next.inventory = plan.unshipped
+  for edit school in next.schools {
+    if plan.waiting.any(entry => entry.school == school.name) { school.waiting_credit += 1 }
+  }
+
+  for sent in plan.shipments.sorted_by(shipment => shipment.rank) {
+    edit school =
+      next.schools.first_where(listed => listed.name == sent.school) else panic("a listed school")
+    school.working_computers += sent.computers.size - sent.spares
+    school.waiting_credit = 0
+
+    var entries = List<Delivery>()
+    for item in sent.computers + sent.monitors {
+      school.available_watts -= model_of(request, item).watts
+      Item { serial, model, donor } = item
+      if entries.find_where(entry => entry.model == model and entry.donor == donor) is some(at) {
+        entries[at].serials.push(serial)
+      } else {
+        round = request.round
+        entries.push(Delivery { school: sent.school, round, donor, model, serials: [serial] })
+      }
+    }
+
+    next.delivered.append(entries)
+  }
+
+  next
 }

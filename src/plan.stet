@@ -9,7 +9,7 @@ import ./request { Batch }
 pub data Plan {
   shipments: List<Shipment>,
   waiting: List<Waiting>,
-  unshipped: List<Batch>,  // This can be the start of the next round's inventory.
+  unshipped: List<Batch>,  // This is the start of the next round's inventory.
 }
 
 pub Plan is Json
@@ -29,6 +29,11 @@ pub data Shipment {
 pub Shipment is Json {
   is_overdue as "overdue"
   omits_defaults = true
+}
+
+// Its items by model and donor, in the order of the packing list and of the record.
+pub fn Shipment.lots(self) -> Map<(Text, Text), List<Item>> {
+  (@computers + @monitors).group_by(item => (item.model, item.donor))
 }
 
 pub data Item { serial: Text, model: Text, donor: Text }

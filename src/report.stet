@@ -3,7 +3,7 @@
 pub module
 
 import printf
-import ./plan { Item, Plan, Shipment, Shortfall, Waiting }
+import ./plan { Plan, Shipment, Shortfall, Waiting }
 
 const serials_per_line = 6
 
@@ -35,12 +35,12 @@ fn shipment_lines(shipment: Shipment) -> List<Text> {
   size = classroom_size(shipment.seats, shipment.spares)
   school = label(shipment.rank, shipment.school, shipment.is_overdue)
   heading: List<Text> = ["{school}: {size}, {shipment.watts} W"]
-  heading + item_lines(shipment.computers + shipment.monitors)
+  heading + item_lines(shipment)
 }
 
-fn item_lines(items: [Item]) -> List<Text> {
+fn item_lines(shipment: Shipment) -> List<Text> {
   var lines = List<Text>()
-  for (model, donor), lot in items.group_by(item => (item.model, item.donor)) {
+  for (model, donor), lot in shipment.lots() {
     lines.push("  {lot.size} x {model} from {donor}")
     for row in lot.chunks(serials_per_line) {
       lines.push("    {row.map(item => item.serial).join(", ")}")

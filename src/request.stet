@@ -8,8 +8,10 @@ import ./promises
 import ./spelling
 
 // The cap is far above any real figure. It keeps a count times a wattage exact in 64 bits.
-pub type Amount = Int where 0 <= it <= 1_000_000_000
-pub type Positive = Int where 1 <= it <= 1_000_000_000
+pub const max_figure = 1_000_000_000
+
+pub type Amount = Int where 0 <= it <= max_figure
+pub type Positive = Int where 1 <= it <= max_figure
 pub type Name = Text where not spelling.is_blank(it), "can't be blank"
 
 pub data Request {
