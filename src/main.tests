@@ -1,9 +1,11 @@
 // These tests run the real main on a simulated machine.
 import server/scenarios { CommandResult, run_command }
 import ./plan { Plan }
+import ./request { Batch, Delivery, Name }
 
 const example: [u8] = embed "../examples/request.json"
 const example_plan: [u8] = embed "../examples/plan.txt"
+const example_next: [u8] = embed "../examples/next.json"
 
 fn with_tool(scene: fn()) {
   scenarios.run(main, autostart: false, files: [("in", example.utf8_lossy())], scene)
@@ -58,6 +60,83 @@ test "in JSON, only an overdue school has a mark, which follows its rank" with s
   })
 }
 
+test "--next prints the request for the following round" with scenarios {
+  with_tool(() => {
+    expect run_command("--next in") == CommandResult { stdout: example_next.utf8_lossy() }
+  })
+}
+
+// The example's second round, with the gifts that README.md adds to it.
+fn second_round() -> Request {
+  var request = json.decode_strict<Request>(example_next)
+  request.inventory.extend([
+    Batch { donor: "City Library", model: "Chromebook 11", serials: ["C8", "C7", "C6", "C5"] },
+    Batch { donor: "Northbank", model: "ThinkPad T440", serials: ["T5"] },
+  ])
+
+  request
+}
+
+test "a second round adds to the record, and the site with no power left waits" with scenarios {
+  var third = Request { ..second_round(), round: 3, inventory: [] }
+  third.schools[0].working_computers = 8
+  third.schools[0].available_watts = 1200
+  third.schools[1].waiting_credit = 1
+  third.schools[2].working_computers = 5
+  third.schools[2].available_watts = 90
+  third.schools[2].waiting_credit = 0
+  entries: List<(Text, Text, Text, List<Name>)> = [
+    ("Market Road", "City Library", "Chromebook 11", ["C5", "C6", "C7", "C8"]),
+    ("Hilltop", "City Library", "ThinkPad T440", ["T1", "T2", "T3", "T4"]),
+    ("Hilltop", "Northbank", "ThinkPad T440", ["T5"]),
+  ]
+  for (school, donor, model, serials) in entries {
+    third.delivered.push(Delivery { school, round: 2, donor, model, serials })
+  }
+
+  with_tool(() => {
+    expect run_command("--next", input: json.encode(second_round()))
+      == CommandResult { stdout: indented(third) }
+  })
+}
+
+test "--next keeps the policy, the record and the schools' order if nothing ships" with scenarios {
+  record = """
+    "delivered": [\{"school": "Lakeside", "round": 2, "donor": "City Library",
+      "model": "Chromebook 11", "serials": ["C1", "C2"]}]
+    """
+  input = """
+    \{"round": 7, "policy": \{"overdue_at": 4},
+     "models": \{"T440": \{"kind": "laptop", "watts": 45}}, "donors": \{"Bank": []},
+     "inventory": [\{"donor": "Bank", "model": "T440", "serials": ["T2"]},
+       \{"donor": "Bank", "model": "T440", "serials": ["T1"]}],
+     "schools": [
+       \{"name": "Birch", "region": "North", "pupils": 200, "class_size": 4,
+        "working_computers": 10, "supply": "grid", "available_watts": 500, "waiting_credit": 3},
+       \{"name": "Ash", "region": "North", "pupils": 400, "class_size": 4, "working_computers": 0,
+        "supply": "grid", "available_watts": 500, "waiting_credit": 1000000000}],
+     {record}}
+    """
+  next = """
+    \{"round": 8,
+     "policy": \{"pupils_per_seat": 2, "seats_per_spare": 10, "low_power_watts": 30,
+       "overdue_at": 4},
+     "models": \{"T440": \{"kind": "laptop", "watts": 45, "connectors": []}},
+     "donors": \{"Bank": []},
+     "inventory": [\{"donor": "Bank", "model": "T440", "serials": ["T1", "T2"]}],
+     "schools": [
+       \{"name": "Birch", "region": "North", "tags": [], "pupils": 200, "class_size": 4,
+        "working_computers": 10, "supply": "grid", "available_watts": 500, "waiting_credit": 4},
+       \{"name": "Ash", "region": "North", "tags": [], "pupils": 400, "class_size": 4,
+        "working_computers": 0, "supply": "grid", "available_watts": 500,
+        "waiting_credit": 1000000000}],
+     {record}}
+    """
+  with_tool(() => {
+    expect run_command("--next", input: input) == CommandResult { stdout: laid_out(next) }
+  })
+}
+
 test "a mistake in the request is named, and nothing is planned" with scenarios {
   (before, after, message) = each(
     (`"M2"`, `"d1"`, `the serial number "d1" is listed twice`),
@@ -85,7 +164,7 @@ fn with_record(serials: Str, record: Str) -> Text {
 
 test "a serial number that has gone, or went twice, is refused whatever the options"
     with scenarios {
-  options = each("", "--json")
+  options = each("", "--json", "--next")
   again = `, {"school": "Hilltop", "round": 3, "donor": "City Library", "model": "Chromebook 11", `
     + `"serials": ["C3", "c2 "]}`
   (input, message) = each(
@@ -108,6 +187,10 @@ test "a missing file or a wrong option exits with 2" with scenarios {
     expect run_command("x")
       == CommandResult { exit_code: 2, stderr: "classrooms: \"x\": no such file or folder\n" }
     expect run_command("--what").exit_code == 2
+
+    both = run_command(each("--next --json in", "--json --next"), input: "not a request")
+    expect both.exit_code == 2 and both.stdout == ""
+    expect both.stderr.contains("--next can't be used with --json")
   })
 }
 
@@ -116,4 +199,11 @@ test "damaged input is planned or refused, and never panics" (position: u16, new
   at = Int(position) % input.size
   if new_byte is some(byte) { input[at] = byte } else { input.truncate(at) }
   _ = output_for(input, false) catch _ { "" }
+}
+
+test "a damaged second round is refused, or has a third that's accepted" (position: u16, byte: u8) {
+  var input = copy example_next
+  input[Int(position) % input.size] = byte
+  third = output_for(input, false, next: true) catch _ { return }
+  expect output_for(third, false) succeeds
 }
