@@ -45,3 +45,10 @@ expect "serial numbers shipped twice" $(($(uniq -d shipped | wc -l))) 0
 expect "machines shipped or left" $(($(wc -l < shipped) + left)) $((batches * 20))
 expect "schools listed" "$(grep -c '^#' plan.txt)" "$schools"
 expect "most schools are served" $(($(grep -c '^#.* W$' plan.txt) * 2 > schools)) 1
+
+# Two rounds on, each machine is still listed once, in stock or in the record.
+"$PROGRAM" --next request.json > second.json
+expect "machines in the record" "$(sed -n '/"delivered"/,$p' second.json | grep -c '"SN')" \
+  $(($(wc -l < shipped)))
+"$PROGRAM" --next second.json | grep -o 'SN[0-9]*' | sort > carried
+grep -o 'SN[0-9]*' request.json | sort | cmp - carried
