@@ -91,18 +91,24 @@ pub Mistake is Shown {
 pub fn Request.validate(self) fails Mistake {
   claim succeeds == promises.is_valid(self)
 
+  spec in_stock = promises.serials_in(@inventory)
+  spec recorded = promises.serials_gone(@delivered)
+  proof distinct_together(in_stock, recorded)
+
   gone = index_by_serial(@delivered)
   var serials = Set<Text>()
   for at, batch in @inventory {
     invariant every done in @inventory[..at] { @models.has(done.model) and @donors.has(done.donor) }
     invariant has_a_key_for_each(serials, promises.serials_in(@inventory[..at]))
+    invariant every key in serials { not gone.has(key) }
 
     if not @models.has(batch.model) { fail :unknown_model(batch.model) }
     if not @donors.has(batch.donor) { fail :unknown_donor(batch.donor) }
     spec earlier = promises.serials_in(@inventory[..at])
-    prove (earlier + batch.serials).is_prefix_of(promises.serials_in(@inventory))
+    prove (earlier + batch.serials).is_prefix_of(in_stock)
     for position, serial in batch.serials {
       invariant has_a_key_for_each(serials, earlier + batch.serials[..position])
+      invariant every key in serials { not gone.has(key) }
 
       key = spelling.key(serial)
       if gone.get(key) is some(entry) {
@@ -113,17 +119,38 @@ pub fn Request.validate(self) fails Mistake {
     }
   }
 
+  refuse_namesakes(@schools)
+}
+
+fn refuse_namesakes(schools: [School]) fails Mistake {
+  claim succeeds == schools.all_distinct(school => spelling.key(school.name))
+
   var names = Set<Text>()
-  for school in @schools {
+  for at, school in schools {
+    invariant schools[..at].all_distinct(done => spelling.key(done.name))
+    invariant every done in schools[..at] { names.has(spelling.key(done.name)) }
+    invariant every key in names {
+      any done in schools[..at] { spelling.key(done.name) == key }
+    }
+
     if not names.add(spelling.key(school.name)) { fail :repeated_school(school.name) }
   }
 }
 
 // Maps the key of each serial number in the record to the position of its entry.
 fn index_by_serial(record: [Delivery]) -> Map<Text, Size> fails Mistake {
+  claim succeeds == promises.serials_gone(record).all_distinct(serial => spelling.key(serial))
+  claim if succeeds { indexes(result, promises.serials_gone(record)) }
+
   var positions = Map<Text, Size>()
   for at, entry in record {
-    for serial in entry.serials {
+    invariant indexes(positions, promises.serials_gone(record[..at]))
+
+    spec earlier = promises.serials_gone(record[..at])
+    prove (earlier + entry.serials).is_prefix_of(promises.serials_gone(record))
+    for position, serial in entry.serials {
+      invariant indexes(positions, earlier + entry.serials[..position])
+
       key = spelling.key(serial)
       if positions.has(key) { fail :repeated_serial(serial) }
       positions[key] = at
@@ -131,6 +158,23 @@ fn index_by_serial(record: [Delivery]) -> Map<Text, Size> fails Mistake {
   }
 
   positions
+}
+
+spec fn indexes(positions: Map<Text, Size>, names: [Name]) -> Bool {
+  names.all_distinct(name => spelling.key(name))
+    and (every name in names { positions.has(spelling.key(name)) })
+    and every key, _ in positions {
+      any name in names { spelling.key(name) == key }
+    }
+}
+
+proof fn distinct_together(first: [Name], second: [Name]) {
+  claim (first + second).all_distinct(name => spelling.key(name))
+    == (first.all_distinct(name => spelling.key(name))
+      and second.all_distinct(name => spelling.key(name))
+      and every a in first {
+        every b in second { spelling.key(a) != spelling.key(b) }
+      })
 }
 
 spec fn has_a_key_for_each(keys: Set<Text>, names: [Name]) -> Bool {
