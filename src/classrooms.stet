@@ -9,6 +9,7 @@ import ./plan { Plan, Shipment, Waiting }
 import ./promises
 import ./ranking
 import ./request { Mistake, Request }
+import ./runs
 import ./shortfalls
 import ./stock { Applicant, Shelf, Stock }
 
@@ -25,7 +26,12 @@ pub fn allocate(request: Request) -> Plan fails Mistake {
 
 // Returns the request for the following round, supposing that this one's plan is shipped in full.
 pub fn next_request(request: Request) -> Request fails Mistake {
-  carry.over(request, allocate(request))
+  claim succeeds == promises.is_valid(request)
+  claim if succeeds { runs.follows(request, allocate(request), result) }
+
+  plan = allocate(request)
+  proof promises.each_school_is_listed_once(request, plan)
+  carry.over(request, plan)
 }
 
 fn draw_up(request: Request) -> Plan {
