@@ -55,6 +55,7 @@ proof fn position_gives_rank(policy: Policy, schools: [School], ranked: [School]
 
   claim rank_of(policy, schools, ranked[at]) == at + 1
 
+  // All those ahead of it come before it, and none of the rest does.
   prove ranked[..at].count(other => comes_before(policy, other, ranked[at])) == at
   prove ranked[at..].count(other => comes_before(policy, other, ranked[at])) == 0
   prove ranked.count(other => comes_before(policy, other, ranked[at])) == at

@@ -98,7 +98,6 @@ pub fn Request.validate(self) fails Mistake {
   gone = index_by_serial(@delivered)
   var serials = Set<Text>()
   for at, batch in @inventory {
-    invariant every done in @inventory[..at] { @models.has(done.model) and @donors.has(done.donor) }
     invariant has_a_key_for_each(serials, promises.serials_in(@inventory[..at]))
     invariant every key in serials { not gone.has(key) }
 
@@ -108,7 +107,6 @@ pub fn Request.validate(self) fails Mistake {
     prove (earlier + batch.serials).is_prefix_of(in_stock)
     for position, serial in batch.serials {
       invariant has_a_key_for_each(serials, earlier + batch.serials[..position])
-      invariant every key in serials { not gone.has(key) }
 
       key = spelling.key(serial)
       if gone.get(key) is some(entry) {
@@ -127,7 +125,6 @@ fn refuse_namesakes(schools: [School]) fails Mistake {
 
   var names = Set<Text>()
   for at, school in schools {
-    invariant schools[..at].all_distinct(done => spelling.key(done.name))
     invariant every done in schools[..at] { names.has(spelling.key(done.name)) }
     invariant every key in names {
       any done in schools[..at] { spelling.key(done.name) == key }

@@ -41,7 +41,6 @@ proof fn ships_nothing_recorded(step: Step) {
   }
 
   valid_machines_differ(step.request)
-  prove every item in shipped_items(step.plan) { items_in(step.request.inventory).has(item) }
   halves_differ(items_in(step.request.inventory), items_gone(step.request.delivered))
 }
 
@@ -62,7 +61,6 @@ proof fn machines_are_kept(step: Step) {
   valid_machines_differ(step.request)
   same_items_are_a_permutation(promises.listed_items(step.plan), items_in(step.request.inventory))
   record_grows(step)
-  prove is_permutation(machines_in(step.next), machines_in(step.request))
   permutation_distinct(
     machines_in(step.next),
     machines_in(step.request),
