@@ -4,15 +4,18 @@ A library, with a small command, that shares refurbished computers among schools
 classrooms. It ranks schools by pupils per working computer, builds each a set of one model with
 monitors and spares, keeps within donors' conditions and each school's power, and saves low-power
 computers for solar sites. It returns the shipments, and what each waiting school still lacks.
+It also writes the next round's request, with a record of what has gone.
 
 ## The command
 
     stet build
     tmp/main examples/request.json          # prints examples/plan.txt
     tmp/main --json < examples/request.json
+    tmp/main --next examples/request.json   # prints examples/next.json
 
-It exits with 0 for a plan, even if schools wait, 1 for a mistake in the request, 2 for a wrong
-option or a file that can't be read, and 3 if the output was lost.
+It exits with 0 for a plan or a next request, even if schools wait, 1 for a mistake in the request,
+2 for a wrong option (such as `--next` with `--json`) or a file that can't be read, and 3 if the
+output was lost.
 
 ## The request
 
@@ -24,7 +27,63 @@ option or a file that can't be read, and 3 if the output was lost.
 | `donors` | For each donor's name: the conditions, all of which a school has to meet. Each is `{"regions": […]}`, `{"tags": […]}` or `{"schools": […]}`, and is met by any one of its choices. |
 | `inventory` | Batches of working units, each with a `donor`, a `model` and `serials`. |
 | `schools` | Each has a `name`, `region`, `pupils`, `class_size`, `working_computers`, `supply` (`grid` or `solar`) and `available_watts`, which is what's left with its existing equipment running. `tags` and `waiting_credit` are optional. |
-| `policy` | Optional: `pupils_per_seat` (2), `seats_per_spare` (10) and `low_power_watts` (30). |
+| `policy` | Optional: `pupils_per_seat` (2), `seats_per_spare` (10), `low_power_watts` (30) and `overdue_at` (none). |
+| `round` | Optional: this round's number, from 1 (1). |
+| `delivered` | Optional: the record of what has gone. Each entry has a `school`, `round`, `donor`, `model` and `serials`, and may name what's no longer listed. A serial number that's here can't be here again, or in the inventory. |
+
+A school whose credit is at least `overdue_at` is overdue. Overdue schools rank above all others,
+from the most credit down, though solar sites keep their first call on low-power computers. The plan
+has `(overdue)` after their names, or `"overdue": true` in JSON.
+
+## From one round to the next
+
+**Round 1.** Print the plan, ship it, and then write the next request from the same file. Give it a
+new name, since the shell empties a file before the command can read it.
+
+    cp examples/request.json round1.json
+    tmp/main round1.json
+    tmp/main --next round1.json > round2.json
+
+[The plan](examples/plan.txt) serves Hilltop and Lakeside, and Market Road waits. So in
+[round2.json](examples/next.json), the 14 machines that went are in `delivered`, and the inventory is
+the four ThinkPads that are left. A served school gains its seats as working computers, loses the
+watts of all that it was sent, spares included, and has no credit. A waiting school earns one credit.
+
+**Round 2.** Add the new gifts to round2.json's `inventory`, and list any new models, donors or
+schools. Do that before you print the plan, since `--next` records the plan of the file as it stands.
+
+```json
+{"donor": "City Library", "model": "Chromebook 11", "serials": ["C8", "C7", "C6", "C5"]},
+{"donor": "Northbank", "model": "ThinkPad T440", "serials": ["T5"]}
+```
+
+    tmp/main round2.json
+    tmp/main --next round2.json > round3.json
+
+Market Road gets the Chromebooks, and Hilltop a second classroom, of ThinkPads. Lakeside waits, as it
+has only 40 W left. Had you typed `c1` for `C5`, you'd have been told that
+`the serial number "c1" went to Lakeside in round 1`.
+
+| Computers, watts and credit | round1.json | round2.json | round3.json |
+|-|-|-|-|
+| Hilltop | 0, 2000, 0 | 4, 1425, 0 | 8, 1200, 0 |
+| Lakeside | 3, 100, 0 | 6, 40, 0 | 6, 40, 1 |
+| Market Road | 2, 150, 2 | 2, 150, 3 | 5, 90, 0 |
+
+`--next` supposes that the plan was shipped in full, and stayed there. If not, correct the newest
+request by hand. The record never changes a school's figures, so correct those too.
+
+**When a machine comes back,** and can be sent out again, take its serial number out of `delivered`
+and add it to `inventory`, under the same model and donor, so that the donor's conditions still apply.
+List those again if you've dropped them. If it's scrap, leave it in `delivered`. Either way, add its
+watts back to the school's `available_watts`, and lower `working_computers` if the school is now a
+seat short.
+
+**When a shipment never leaves,** take that school's entries for that round out of `delivered`, and
+add each to `inventory` without its `school` and `round`. Take the shipment's seats off
+`working_computers`, and add its watts back to `available_watts`. Set `waiting_credit` as if the
+school had waited: what it had in that round's request, plus one for that round and for each since.
+For Lakeside in round2.json, that's 3 computers, 100 W and 1 credit.
 
 ## The library
 
@@ -37,7 +96,7 @@ import charity/classrooms
 import charity/classrooms/request { Batch, Model, Request, School }
 
 fn main() {
-  plan = classrooms.allocate(Request {
+  first = Request {
     models: Map.of_pairs([("T440", Model { kind: :laptop, watts: 45 })]),
     donors: Map.of_pairs([("Bank", [:regions(["North"])])]),
     inventory: [Batch { donor: "Bank", model: "T440", serials: ["A1", "A2", "A3"] }],
@@ -45,9 +104,13 @@ fn main() {
       name: "Hilltop", region: "North", pupils: 80, class_size: 4,
       working_computers: 0, supply: :grid, available_watts: 500,
     }],
-  })
+  }
 
+  plan = classrooms.allocate(first)
   for shipment in plan.shipments { Console.print("{shipment.school}: {shipment.watts} W") }
+
+  second = classrooms.next_request(first)
+  Console.print("{second.schools[0].available_watts} W left for round {second.round}")
 }
 ```
 
@@ -65,20 +128,29 @@ than return one that fails. The audit is proved to pass a plan only if it keeps
 - No shipment draws more than its school's available power, with the spares plugged in too.
 - Each school is listed exactly once: with a shipment, or as waiting, with the credit that it came
   with and the seats and spares that it needs.
-- Ranks go by exact pupils per working computer, and then by credit, pupils and name. Both lists are
-  in order of rank.
-- No school waits if a classroom for it could be made from what's unshipped and what went to less
-  needy schools, leaving aside the low-power classrooms that went to solar sites.
+- Overdue schools rank first, from the most credit down, and just those are marked. Otherwise ranks
+  go by exact pupils per working computer, and then by credit, pupils and name. Both lists are in
+  order of rank.
+- No school waits if a classroom for it could be made from what's unshipped and what went to schools
+  of lower rank, leaving aside the low-power classrooms that went to solar sites.
 - No solar site waits if a low-power classroom for it could be made from the inventory, leaving aside
-  the low-power classrooms that went to needier solar sites.
+  the low-power classrooms that went to solar sites of higher rank.
 
-**Proved.** `allocate` refuses a request just when a batch names an unlisted model or donor, or a
-serial number or a school is listed twice. [Which spellings count as one name](src/spelling.stet)
-is only tested.
+**Proved.** `allocate` and `next_request` refuse a request just when a batch names an unlisted model
+or donor, a school is listed twice, or a serial number is there twice, counting the inventory and the
+record together. [Which spellings count as one name](src/spelling.stet) is only tested.
 
-**Where the proofs stop.** They cover the calls of `allocate` that return, from its request to its
-plan. That it does return, and never fails its own audit, is only tested. It remembers no earlier
-round, so it can't notice a serial number that has gone and is then typed into a new batch.
+The next request has the plan's unshipped stock, the next round's number, and each school's new
+computers, power and credit. Its record keeps its entries, and gains just what was shipped, under the
+right school and round. Nothing else changes. Given the audit of each plan,
+[these follow](src/runs.stet) for any run of rounds, with gifts and schools added between them:
+- Every machine is in stock or in the record exactly once, and none is shipped in two rounds.
+- All of a school's shipments together draw no more than the power that it began with.
+- A school's credit never falls until it gets a classroom.
+
+**Where the proofs stop.** They cover the calls of `allocate` and `next_request` that return, from
+the request to the result. That they do return, and never fail the audit, is only tested. The rules
+for a run don't cover a school or a record that you change by hand, or stock that you take out.
 
 **Only tested.** These are tried on [generated rounds](src/rounds.tests) of up to six schools, with
 varied models, policies, conditions and class sizes, against [a plain version](src/plain.tests):
@@ -90,14 +162,18 @@ varied models, policies, conditions and class sizes, against [a plain version](s
 - A grid school gets what's saved for solar sites only as a last resort. Solar rules aside, no
   school could have had computers from the unshipped stock that fewer others could use than its
   own, or a set as good that spares monitors which more others could use.
-- The order of the request's lists makes no difference.
+- The order of the request's lists makes no difference to the plan, and nor do the round's number and
+  a record of other machines.
+- Over [runs of five rounds](src/carry.tests), each next request reads back from its JSON and is
+  accepted, and its new entries are grouped and ordered as on the packing lists.
 
-The choice among monitors, the preference for hungrier sets, and reading and printing are tested by
-examples.
+The choice among monitors, the preference for hungrier sets, the wording of mistakes, and reading and
+printing are tested by examples.
 
 A round of 3,000 schools and 100,000 machines, in batches of 20, takes about half a second, or up to
 two if every school is solar. The time grows with the schools times the pairs of model and donor, so
-the same machines from 20,000 donors take about ten seconds.
+the same machines from 20,000 donors take about ten seconds. A million delivered serial numbers add
+half a second, or about a second and 800 MB with `--next` if each has an entry of its own.
 
 Schools are served one at a time, each with what the others will miss least. That doesn't always
 serve as many as the best possible split would. [NOTES.md](NOTES.md) has the finer rules.

@@ -100,6 +100,21 @@ test "a second round adds to the record, and the site with no power left waits" 
   })
 }
 
+test "a shipment that never left can be put back as README.md says, and then goes again" {
+  var request = json.decode_strict<Request>(example_next)
+  Delivery { donor, model, serials, .. } = copy request.delivered[2]
+  request.inventory.push(Batch { donor, model, serials })
+  expect classrooms.allocate(request) fails :already_delivered("C1", "Lakeside", 1)
+
+  request.delivered.truncate(2)
+  edit lakeside = request.schools[1]
+  lakeside.working_computers = 3
+  lakeside.available_watts = 100
+  lakeside.waiting_credit = 1
+  expect classrooms.next_request(request).delivered[2..]
+    == [Delivery { school: "Lakeside", round: 2, donor, model, serials }]
+}
+
 test "--next keeps the policy, the record and the schools' order if nothing ships" with scenarios {
   record = """
     "delivered": [\{"school": "Lakeside", "round": 2, "donor": "City Library",
