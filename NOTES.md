@@ -1,7 +1,10 @@
 # Notes
 
 ## Open questions
-None.
+- Should a grid school get low-power computers as extras when no solar site on the list may have
+  them? Today it does: "saved for solar sites" means the same for extras as for classrooms.
+- Should extras count against the power limit, though they may sit in a cupboard? Today they do, like
+  other spares, because of rule 5. So a remote site with a weak supply may get none.
 
 ## Rules that must always hold
 1. No machine is promised twice: each serial number goes to at most one school, and is one that we have.
@@ -12,12 +15,15 @@ None.
 5. No shipment draws more power than its school has.
 6. No school waits while a classroom for it stays in the warehouse or goes to schools of lower rank,
    except that solar sites have first call on low-power computers.
+7. Asking for extras never changes which schools are served in that round, or takes a machine from
+   anyone's classroom.
+8. No school gets more extras than it asked for.
 
 Over any run of rounds joined by `--next`, with new gifts added between them:
 
-7. Every machine is in stock or in the record exactly once, so none is shipped twice.
-8. All of a school's shipments together draw no more than the power that it began with.
-9. A school's credit never falls until it gets a classroom.
+9. Every machine is in stock or in the record exactly once, so none is shipped twice.
+10. All of a school's shipments together draw no more than the power that it began with.
+11. A school's credit never falls until it gets a classroom.
 
 ## Other rules
 
@@ -59,9 +65,23 @@ Over any run of rounds joined by `--next`, with new gifts added between them:
 - Yielding may cost a grid school its classroom, even for a site of lower rank. And since sites yield
   together, one can get ordinary computers while a grid school gets low-power ones.
 
+### Extra spares
+- Once every classroom is settled, each served school in order of rank gets as many extras as it can,
+  up to its `extra_spares`. Solar sites have no first call here. A waiting school gets none.
+- Extras are of the classroom's model, and each desktop has a monitor that fits. They keep to donors'
+  conditions, and to the power that the classroom leaves. A classroom's monitors aren't swapped for
+  thriftier ones to make room.
+- A grid school never gets, as an extra, a low-power computer that a solar site on the list may have.
+  That holds even if the site has been served, or couldn't use it.
+- A school takes the extras that the fewest schools could use for a classroom, but takes the lightest
+  monitors if that gets it more. It doesn't look ahead to the extras that others ask for.
+- Extras come last among a shipment's computers and monitors, and count in its spares and its watts.
+- `extra_spares` can't be `null`. `--next` keeps it as given, so a school gets extras with each
+  classroom until the field is taken out.
+
 ### What a school lacks
-- It's measured against the stock that's left, for that school alone, so two schools may be counting
-  on the same leftovers.
+- It's measured against the stock that's left once the extras have gone, for that school alone, so
+  two schools may be counting on the same leftovers. Its own extras are no part of what it needs.
 - Up to two ways to a classroom are listed: the one that needs the least extra power, and the one
   that needs the fewest machines. They may name a listed model that isn't in stock.
 - A missing monitor is taken to draw as little as the thriftiest listed model that fits, or 20 W if
