@@ -56,6 +56,13 @@ test "a figure that would pass a billion stays at a billion" {
   expect figures_of(next) == [(1_000_000_000, 0, 0), (0, 0, 1_000_000_000)]
 }
 
+test "a school's extra spares are carried as given, whether it's served or not" {
+  extra_spares: Amount? = each(none, 0, 2)
+  schools = [School { ..school("a"), extra_spares }, School { ..school("b"), extra_spares }]
+  next = next_request(request_for(schools, [batch(3, "laptop")]))
+  expect next.schools.map(listed => listed.extra_spares) == [extra_spares, extra_spares]
+}
+
 test "a request with a mistake has no next one" {
   expect next_request(request_for([], [batch(1, "slab")])) fails :unknown_model("slab")
 }

@@ -63,7 +63,10 @@ pub data School {
   supply: Supply,
   available_watts: Amount,  // What's left of the supply when its existing equipment is running.
   waiting_credit: Amount = 0,
+  extra_spares: Amount? = none,  // None asks for as many as 0, but stays out of the next request.
 } where class_size <= pupils, "class_size is more than pupils"
+
+pub School is Json { null_is_none = false }
 
 pub type Supply = grid | solar
 

@@ -149,3 +149,13 @@ test "a school can't be overdue with no credit" {
   expect refused_at(`"models"`, `"policy": {"overdue_at": 0}, "models"`) == "policy.overdue_at"
   expect refused_at(`"models"`, `"policy": {"overdue_at": 1}, "models"`) == "accepted"
 }
+
+test "extra spares are a whole number from 0 to a billion, and nothing else" {
+  for figure in ["0", "2", "1000000000"] {
+    expect refused_at("400", "400, \"extra_spares\": {figure}") == "accepted"
+  }
+
+  for figure in ["-1", "1000000001", "1.5", "null", "true", `"2"`, "[2]"] {
+    expect refused_at("400", "400, \"extra_spares\": {figure}") == "schools[0].extra_spares"
+  }
+}
