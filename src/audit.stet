@@ -100,15 +100,17 @@ fn is_classroom(request: Request, school: School, shipment: Shipment) -> Bool {
   claim if result { promises.is_classroom(request, school, shipment) }
 
   needs = classroom.needs_of(school, request.policy)
-  if shipment.seats != needs.seats or shipment.spares != needs.spares { return false }
-  if shipment.computers.size != needs.computers() { return false }
+  most_spares = needs.spares + (school.extra_spares else 0)
+  if shipment.seats != needs.seats { return false }
+  if not (needs.spares <= shipment.spares <= most_spares) { return false }
+  if shipment.computers.size != shipment.seats + shipment.spares { return false }
 
   name = shipment.computers[0].model
   if shipment.computers.any(computer => computer.model != name) { return false }
 
   model = request.models.get(name) else return false
   if model.kind is :laptop { return shipment.monitors.is_empty() }
-  shipment.monitors.size == needs.computers() and shipment.monitors.all(monitor => {
+  shipment.monitors.size == shipment.computers.size and shipment.monitors.all(monitor => {
     request.models.get(monitor.model) is some(screen) and classroom.plugs_into(screen, model)
   })
 }

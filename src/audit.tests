@@ -1,7 +1,7 @@
 import ./classroom { Needs }
 import ./classrooms
 import ./plain
-import ./request { Policy }
+import ./request { Amount, Policy }
 import ./rounds { Rounds }
 import ./samples { batch, request_for, school }
 
@@ -101,6 +101,21 @@ test "each slip is caught" {
 
   plan.restock(sample_request())
   expect not passes(sample_request(), plan)
+}
+
+test "an extra is caught unless the school asked for it" {
+  asked: Amount? = each(none, 0, 1, 2)
+  generous = request_for([samples.asking(2, school("a"))], [batch(9, "laptop")])
+  var request = copy generous
+  request.schools[0].extra_spares = asked
+  expect passes(request, classrooms.allocate(generous)) == (asked == 2)
+}
+
+test "so is one that the school hasn't the power for" {
+  generous = request_for([samples.asking(2, school("a", 225))], [batch(9, "laptop")])
+  var request = copy generous
+  request.schools[0].available_watts = 224
+  expect not passes(request, classrooms.allocate(generous))
 }
 
 type StockSlip = also_shipped | in_place_of_another | twice | lost | invented | freed | remodeled

@@ -11,9 +11,10 @@ import ./ranking
 import ./request { Mistake, Request }
 import ./runs
 import ./shortfalls
-import ./stock { Applicant, Shelf, Stock }
+import ./stock { Applicant, Shelf, Stock, units_in }
 
-// Gives each school at most one classroom, starting with the overdue and then the neediest.
+// Gives each school at most one classroom, starting with the overdue and then the neediest. Extra
+// spares then come from what's left.
 pub fn allocate(request: Request) -> Plan fails Mistake {
   claim succeeds == promises.is_valid(request)
   claim if succeeds { promises.are_kept(request, result) }
@@ -41,9 +42,14 @@ fn draw_up(request: Request) -> Plan {
   stock.save_for_solar(applicants)
   stock.arrange_by(offers.count_demand(stock, applicants))
 
-  round = best_round(stock, applicants)
+  var round = best_round(stock, applicants)
+  var shipments = round.shipments.sorted_by(shipment => shipment.rank)
+  for edit shipment in shipments {
+    add_extras(edit round.stock, applicants[shipment.rank - 1], edit shipment)
+  }
+
   Plan {
-    shipments: round.shipments.sorted_by(shipment => shipment.rank),
+    shipments,
     waiting: round.unserved.map(applicant => keep_waiting(round.stock, applicant)),
     unshipped: round.stock.remaining(),
   }
@@ -158,6 +164,18 @@ fn ship(edit stock: Stock, applicant: Applicant, offer: Offer) -> Shipment {
     computers: stock.hand_out(offer.computers),
     monitors: stock.hand_out(offer.monitors),
   }
+}
+
+// This has to wait until every classroom is settled, so that extras can't cost a school its own.
+fn add_extras(edit stock: Stock, applicant: Applicant, edit shipment: Shipment) {
+  shelf = stock.shelves.first_where(listed => listed.name == shipment.computers[0].model)
+    else panic("a classroom comes from a shelf")
+  watts_left = applicant.school.available_watts - shipment.watts
+  extras = offers.extras_from(stock, shelf, applicant, watts_left) else return
+  shipment.spares += units_in(extras.computers)
+  shipment.watts += extras.watts
+  shipment.computers.append(stock.hand_out(extras.computers))
+  shipment.monitors.append(stock.hand_out(extras.monitors))
 }
 
 fn keep_waiting(stock: Stock, applicant: Applicant) -> Waiting {

@@ -1,4 +1,5 @@
-// Finds the classrooms that the stock could give a school.
+// Finds the classrooms, and the extra spares, that the stock could give a school.
+import ./classroom { Units }
 import ./stock { Applicant, Pick, Shelf, Stock, units_in }
 
 pub data Offer { computers: List<Pick>, monitors: List<Pick>, watts: Int }
@@ -32,7 +33,8 @@ pub fn count_demand(stock: Stock, applicants: [Applicant]) -> List<Int> {
       if offer_from(stock, shelf, applicant) is none { continue }
       for at in shelf.computers { is_useful[at] = true }
 
-      share = watts_per_monitor(shelf, applicant)
+      share =
+        watts_per_monitor(shelf, applicant.needs.computers(), applicant.school.available_watts)
       for at in shelf.monitors {
         if stock.lots[at].watts <= share { is_useful[at] = true }
       }
@@ -59,16 +61,60 @@ fn offer_from(stock: Stock, shelf: Shelf, applicant: Applicant) -> Offer? {
     return Offer { computers, monitors: [], watts: computer_watts }
   }
 
-  monitors = try monitors_for(stock, shelf, applicant)
+  monitors = try monitors_for(stock, shelf, applicant, wanted, limit)
   watts = computer_watts + stock.watts_of(monitors)
   if watts <= limit { Offer { computers, monitors, watts } } else { none }
 }
 
+// Returns as many extra spares as the school asked for and may have, that draw at most `limit`.
+pub fn extras_from(stock: Stock, shelf: Shelf, applicant: Applicant, limit: Int) -> Offer? {
+  asked = try applicant.school.extra_spares
+  most = try Units.of(min(asked, limit / shelf.model.watts))
+  in_stock = stock.gather(shelf.computers, most, lot => applicant.may_have_as_extra(lot))
+  var count = try Units.of(units_in(in_stock))
+  var monitors = List<Pick>()
+  if shelf.model.kind is :desktop {
+    count = try Units.of(most_with_monitors(stock, shelf, applicant, count, limit))
+    monitors =
+      monitors_for(stock, shelf, applicant, count, limit) else panic("the monitors were counted")
+  }
+
+  Offer {
+    computers: stock.gather(shelf.computers, count, lot => applicant.may_have_as_extra(lot)),
+    monitors,
+    watts: count * shelf.model.watts + stock.watts_of(monitors),
+  }
+}
+
+// How many of the wanted desktops can each have a monitor, and draw at most `limit` in all.
+fn most_with_monitors(
+  stock: Stock,
+  shelf: Shelf,
+  applicant: Applicant,
+  wanted: Units,
+  limit: Int,
+) -> Int {
+  var pairs = 0, watts_left = limit
+  for pick in stock.gather(shelf.lightest_monitors, wanted, lot => applicant.may_have(lot)) {
+    pair_watts = shelf.model.watts + stock.lots[pick.lot].watts
+    count = min(pick.count, watts_left / pair_watts)
+    pairs += count
+    watts_left -= count * pair_watts
+  }
+
+  pairs
+}
+
 // Prefers the monitors least in demand among those that keep each seat within its share of the
 // power. With too few of those, it takes the lightest: if they draw too much, so would any others.
-fn monitors_for(stock: Stock, shelf: Shelf, applicant: Applicant) -> List<Pick>? {
-  wanted = applicant.needs.computers()
-  share = watts_per_monitor(shelf, applicant)
+fn monitors_for(
+  stock: Stock,
+  shelf: Shelf,
+  applicant: Applicant,
+  wanted: Units,
+  limit: Int,
+) -> List<Pick>? {
+  share = watts_per_monitor(shelf, wanted, limit)
   preferred =
     stock.gather(shelf.monitors, wanted, lot => applicant.may_have(lot) and lot.watts <= share)
   if units_in(preferred) == wanted { return preferred }
@@ -77,6 +123,6 @@ fn monitors_for(stock: Stock, shelf: Shelf, applicant: Applicant) -> List<Pick>?
   if units_in(lightest) == wanted { lightest } else { none }
 }
 
-fn watts_per_monitor(shelf: Shelf, applicant: Applicant) -> Int {
-  applicant.school.available_watts / applicant.needs.computers() - shelf.model.watts
+fn watts_per_monitor(shelf: Shelf, desktops: Units, limit: Int) -> Int {
+  limit / desktops - shelf.model.watts
 }

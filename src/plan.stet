@@ -15,6 +15,7 @@ pub data Plan {
 pub Plan is Json
 
 // The computers are all of one model and each monitor fits them all, so any can be the spares.
+// Extra spares come last in both lists, and count in `spares` and `watts`.
 pub data Shipment {
   school: Text,
   rank: Int,  // The first in line is 1.

@@ -90,11 +90,18 @@ spec fn meets(school: School, condition: Condition) -> Bool {
 }
 
 pub spec fn is_classroom(request: Request, school: School, shipment: Shipment) -> Bool {
-  are_just_enough(request.policy, school, shipment.seats, shipment.spares)
+  extras = count_extras(request.policy, shipment)
+  are_just_enough(request.policy, school, shipment.seats, shipment.spares - extras)
+    and 0 <= extras <= (school.extra_spares else 0)
     and shipment.computers.size == shipment.seats + shipment.spares
     and every computer in shipment.computers {
       computer.model == shipment.computers[0].model and has_screen(request, computer, shipment)
     }
+}
+
+// The spares beyond those that the policy asks for.
+pub spec fn count_extras(policy: Policy, shipment: Shipment) -> Int {
+  shipment.spares - shipment.seats.ceil_div(policy.seats_per_spare)
 }
 
 spec fn are_just_enough(policy: Policy, school: School, seats: Int, spares: Int) -> Bool {
@@ -216,6 +223,7 @@ pub spec fn had_no_chance(request: Request, plan: Plan, school: School, rank: In
 
 pub spec fn could_be_sent(request: Request, school: School, shipment: Shipment) -> Bool {
   suits(request, school, shipment)
+    and count_extras(request.policy, shipment) == 0
     and shipment.computers.all_distinct(item => item.serial)
     and shipment.monitors.all_distinct(item => item.serial)
 }

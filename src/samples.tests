@@ -34,6 +34,10 @@ pub fn solar(name: Str, watts: Amount = 100, class_size: Positive = 4) -> School
   School { ..school(name, watts, class_size), supply: :solar }
 }
 
+pub fn asking(extras: Amount, listed: School) -> School {
+  School { ..listed, extra_spares: extras }
+}
+
 pub fn batch(count: Int, model: Str, donor: Str = "open") -> Batch {
   Batch { donor, model, serials: List.filled_by(count, i => "{donor}-{model}-{i + 1}") }
 }

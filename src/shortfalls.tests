@@ -49,6 +49,12 @@ test "what other schools were sent doesn't count" {
   expect lacks_in(request) == [Shortfall { model: "laptop", computers: 2 }]
 }
 
+test "nor do their extras, and the waiting school's own are no part of what it lacks" {
+  schools = [samples.asking(1, school("a")), samples.asking(4, school("b"))]
+  expect lacks_in(request_for(schools, [batch(5, "laptop")]))
+    == [Shortfall { model: "laptop", computers: 2 }]
+}
+
 test "few listed models, or none" {
   var request = Request { ..request_for([school("a", 300)], []), models: Map() }
   expect lacks_in(request).is_empty()

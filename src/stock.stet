@@ -53,6 +53,10 @@ pub fn Applicant.new(request: Request, school: School, rank: Int) -> Applicant {
 
 pub fn Applicant.may_have(self, lot: Lot) -> Bool { @allowed_donors[lot.donor_index] }
 
+pub fn Applicant.may_have_as_extra(self, lot: Lot) -> Bool {
+  @may_have(lot) and (@school.supply is :solar or not lot.is_saved)
+}
+
 // The request has to be valid. Everything is sorted, so the order of its lists doesn't matter.
 pub fn Stock.new(request: Request) -> Stock {
   lots = lots_of(request)

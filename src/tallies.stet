@@ -68,6 +68,7 @@ pub spec fn is_made_from(
 ) -> Bool {
   shipment.computers.size > 0
     and promises.is_classroom(request, school, shipment)
+    and promises.count_extras(request.policy, shipment) == 0
     and promises.is_within_power(request, school, shipment)
     and cover(tallies, shipment.computers)
     and cover(tallies, shipment.monitors)
