@@ -1,7 +1,7 @@
 // These tests run the real main on a simulated machine.
 import server/scenarios { CommandResult, run_command }
 import ./plan { Plan }
-import ./request { Batch, Delivery, Name }
+import ./request { Amount, Batch, Delivery, Model, Name, Positive, School }
 
 const example: [u8] = embed "../examples/request.json"
 const example_plan: [u8] = embed "../examples/plan.txt"
@@ -152,6 +152,176 @@ test "--next keeps the policy, the record and the schools' order if nothing ship
   })
 }
 
+fn asking(name: Str, class_size: Positive, has: Amount, extra_spares: Amount?) -> School {
+  School {
+    name,
+    region: "North",
+    pupils: 200,
+    class_size,
+    working_computers: has,
+    supply: :grid,
+    available_watts: 5000,
+    extra_spares,
+  }
+}
+
+fn gift(count: Int, model: Str = "T440", prefix: Str = "T", donor: Str = "Bank") -> Batch {
+  Batch { donor, model, serials: List.filled_by(count, at => "{prefix}{at + 1}") }
+}
+
+// A request in JSON, which lists just the models and donors of its inventory.
+fn input_for(schools: [School], inventory: [Batch]) -> Text {
+  var models: Map<Text, Model> = Map.of_pairs([
+    ("T440", Model { kind: :laptop, watts: 45 }),
+    ("E5450", Model { kind: :laptop, watts: 65 }),
+    ("Chromebook", Model { kind: :laptop, watts: 15 }),
+    ("OptiPlex", Model { kind: :desktop, watts: 90, connectors: [:vga] }),
+    ("E190", Model { kind: :monitor, watts: 25, connectors: [:vga] }),
+  ])
+  models.retain((name, _) => inventory.any(batch => batch.model == name))
+  donors = Map.of(inventory, batch => (batch.donor, List<request.Condition>()))
+  json.encode(Request { models, donors, inventory: copy inventory, schools: copy schools })
+}
+
+fn expect_plan(schools: [School], inventory: [Batch], plan: Str) {
+  expect output_for(input_for(schools, inventory), false) == "{plan}\n"
+}
+
+test "extras count in a shipment's figures, and are packed with the rest" {
+  expect_plan([asking("Far Ridge", 8, 0, 2)], [gift(8)], """
+    SHIPMENTS
+    #1 Far Ridge: 4 seats and 3 spares, 315 W
+      7 x T440 from Bank
+        T1, T2, T3, T4, T5, T6
+        T7
+
+    WAITING: none
+
+    STILL IN STOCK
+      1 x T440 from Bank
+    """)
+}
+
+test "extras leave after every classroom, and by rank" {
+  expect_plan([asking("Hilltop", 4, 5, 2), asking("Far Ridge", 4, 0, 5)], [gift(8)], """
+    SHIPMENTS
+    #1 Far Ridge: 2 seats and 3 spares, 225 W
+      5 x T440 from Bank
+        T1, T2, T3, T7, T8
+
+    #2 Hilltop: 2 seats and 1 spare, 135 W
+      3 x T440 from Bank
+        T4, T5, T6
+
+    WAITING: none
+
+    STILL IN STOCK: none
+    """)
+}
+
+test "a waiting school needs no extras, and lacks what others' extras took" {
+  waiting = School { ..asking("Market Road", 8, 5, 4), waiting_credit: 1 }
+  expect_plan([asking("Far Ridge", 4, 0, 1), waiting], [gift(6)], """
+    SHIPMENTS
+    #1 Far Ridge: 2 seats and 2 spares, 180 W
+      4 x T440 from Bank
+        T1, T2, T3, T4
+
+    WAITING
+    #2 Market Road: needs 4 seats and 1 spare, waiting credit 1
+      lacks 3 computers, for a set of T440
+
+    STILL IN STOCK
+      2 x T440 from Bank
+    """)
+}
+
+test "saved computers are extras only for a solar site" {
+  site = School { ..asking("Lakeside", 4, 5, 1), supply: :solar }
+  expect_plan([asking("Hilltop", 4, 0, 2), site], [gift(9, "Chromebook", "C")], """
+    SHIPMENTS
+    #1 Hilltop: 2 seats and 1 spare, 45 W
+      3 x Chromebook from Bank
+        C4, C5, C6
+
+    #2 Lakeside: 2 seats and 2 spares, 60 W
+      4 x Chromebook from Bank
+        C1, C2, C3, C7
+
+    WAITING: none
+
+    STILL IN STOCK
+      2 x Chromebook from Bank
+    """)
+}
+
+test "extras may be from another donor, but not of another model" {
+  inventory = [gift(3), gift(1, "T440", "U", "Firm"), gift(2, "E5450", "E")]
+  expect_plan([asking("Far Ridge", 4, 0, 3)], inventory, """
+    SHIPMENTS
+    #1 Far Ridge: 2 seats and 2 spares, 180 W
+      3 x T440 from Bank
+        T1, T2, T3
+      1 x T440 from Firm
+        U1
+
+    WAITING: none
+
+    STILL IN STOCK
+      2 x E5450 from Bank
+    """)
+}
+
+test "in JSON, an extra desktop and its monitor come last" with scenarios {
+  input =
+    input_for([asking("Far Ridge", 2, 0, 3)], [gift(5, "OptiPlex", "D"), gift(3, "E190", "M")])
+  plan = """
+    \{"shipments": [\{"school": "Far Ridge", "rank": 1, "seats": 1, "spares": 2, "watts": 345,
+       "computers": [
+         \{"serial": "D1", "model": "OptiPlex", "donor": "Bank"},
+         \{"serial": "D2", "model": "OptiPlex", "donor": "Bank"},
+         \{"serial": "D3", "model": "OptiPlex", "donor": "Bank"}],
+       "monitors": [
+         \{"serial": "M1", "model": "E190", "donor": "Bank"},
+         \{"serial": "M2", "model": "E190", "donor": "Bank"},
+         \{"serial": "M3", "model": "E190", "donor": "Bank"}]}],
+     "waiting": [],
+     "unshipped": [\{"donor": "Bank", "model": "OptiPlex", "serials": ["D4", "D5"]}]}
+    """
+  with_tool(() => {
+    expect run_command("--json", input: input) == CommandResult { stdout: laid_out(plan) }
+  })
+}
+
+test "--next records extras as spares, and keeps extra_spares as given" with scenarios {
+  schools = [
+    asking("Far Ridge", 4, 0, 2),
+    asking("Hilltop", 8, 5, 0),
+    asking("Market Road", 8, 10, none),
+  ]
+  next = """
+    \{"round": 2, "policy": \{"pupils_per_seat": 2, "seats_per_spare": 10, "low_power_watts": 30},
+     "models": \{"T440": \{"kind": "laptop", "watts": 45, "connectors": []}},
+     "donors": \{"Bank": []},
+     "inventory": [\{"donor": "Bank", "model": "T440", "serials": ["T6"]}],
+     "schools": [
+       \{"name": "Far Ridge", "region": "North", "tags": [], "pupils": 200, "class_size": 4,
+        "working_computers": 2, "supply": "grid", "available_watts": 4775, "waiting_credit": 0,
+        "extra_spares": 2},
+       \{"name": "Hilltop", "region": "North", "tags": [], "pupils": 200, "class_size": 8,
+        "working_computers": 5, "supply": "grid", "available_watts": 5000, "waiting_credit": 1,
+        "extra_spares": 0},
+       \{"name": "Market Road", "region": "North", "tags": [], "pupils": 200, "class_size": 8,
+        "working_computers": 10, "supply": "grid", "available_watts": 5000, "waiting_credit": 1}],
+     "delivered": [\{"school": "Far Ridge", "round": 1, "donor": "Bank", "model": "T440",
+       "serials": ["T1", "T2", "T3", "T4", "T5"]}]}
+    """
+  with_tool(() => {
+    expect run_command("--next", input: input_for(schools, [gift(6)]))
+      == CommandResult { stdout: laid_out(next) }
+  })
+}
+
 test "a mistake in the request is named, and nothing is planned" with scenarios {
   (before, after, message) = each(
     (`"M2"`, `"d1"`, `the serial number "d1" is listed twice`),
@@ -159,6 +329,7 @@ test "a mistake in the request is named, and nothing is planned" with scenarios 
     (`"Lakeside"`, `"HILLTOP"`, `the school "HILLTOP" is listed twice`),
     (`"Dell E190": `, `"E190": `, `the inventory's model "Dell E190" isn't listed under models`),
     ("2000", "-1", `"schools[0].available_watts": must be 0 to 1000000000`),
+    ("2000", `2000, "extra_spares": -1`, `"schools[0].extra_spares": must be 0 to 1000000000`),
   )
   with_tool(() => {
     expect run_command("", input: example.utf8_lossy().replace(before, after))
