@@ -143,7 +143,7 @@ test "over a run, no machine is lost or sent twice, no supply overdrawn and no c
   seed: u32,
 ) {
   var rng = random.new(seed)
-  for request in drawn.requests() { _ = check_run(edit rng, request) }
+  for request in drawn.with_and_without_extras() { _ = check_run(edit rng, request) }
 }
 
 test "the same holds where schools are often served again" {

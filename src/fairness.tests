@@ -1,7 +1,7 @@
 // Tries generated rounds against plain.tests, which shares no code with the library.
 import random
 import ./classrooms { allocate }
-import ./plain { can_equip, had_first_call, items_in, named, rank_of, undoing }
+import ./plain { can_equip, had_first_call, is_saved, items_in, named, rank_of, undoing }
 import ./plan { Item, Plan, Shortfall }
 import ./request { Batch, Model, Request, School }
 import ./rounds { Rounds }
@@ -29,7 +29,7 @@ test "just the overdue schools are marked, whether they're served or not" (drawn
 test "no school waits while its classroom is unused, or goes to less needy schools" (
   drawn: Rounds,
 ) {
-  for request in drawn.requests() {
+  for request in drawn.with_and_without_extras() {
     plan = allocate(request)
     for entry in plan.waiting {
       expect not plain.missed_its_turn(request, plan, entry.school)
@@ -38,7 +38,7 @@ test "no school waits while its classroom is unused, or goes to less needy schoo
 }
 
 test "a waiting solar site loses low-power computers only to needier solar sites" (drawn: Rounds) {
-  for request in drawn.requests() {
+  for request in drawn.with_and_without_extras() {
     plan = allocate(request)
     for entry in plan.waiting {
       expect not plain.could_call_first(request, plan, entry.school)
@@ -69,11 +69,6 @@ test "a grid school gets what's saved for solar sites only if nothing else would
       )
     }
   }
-}
-
-fn is_saved(request: Request, item: Item) -> Bool {
-  plain.is_low_power(request, item)
-    and request.schools.any(site => site.supply is :solar and plain.may_have(request, site, item))
 }
 
 // How many schools could use the computer, if they were first in line.
@@ -164,14 +159,14 @@ test "a school takes monitors that more others could use only if no set as good 
 }
 
 test "every machine is either shipped or still listed" (drawn: Rounds) {
-  for request in drawn.requests() {
+  for request in drawn.with_and_without_extras() {
     expect undoing(allocate(request), _ => true).sorted_by(item => item.serial[..])
       == items_in(request.inventory).sorted_by(item => item.serial[..])
   }
 }
 
 test "the order of the request's lists makes no difference" (drawn: Rounds) {
-  for request in drawn.requests() {
+  for request in drawn.with_and_without_extras() {
     batches = request.inventory.map(batch => Batch { ..batch, serials: batch.serials.reversed() })
     backward = Request {
       ..request,
@@ -221,7 +216,7 @@ fn a_little_less(lack: Shortfall) -> List<Shortfall> {
 }
 
 test "what a school lacks would get it a classroom, and nothing less would" (drawn: Rounds) {
-  for request in drawn.requests() {
+  for request in drawn.with_and_without_extras() {
     plan = allocate(request)
     for entry in plan.waiting {
       school = named(request, entry.school)

@@ -57,6 +57,11 @@ pub fn is_low_power(request: Request, item: Item) -> Bool {
   not is_screen(request, item) and model_of(request, item).watts <= request.policy.low_power_watts
 }
 
+pub fn is_saved(request: Request, item: Item) -> Bool {
+  is_low_power(request, item)
+    and request.schools.any(site => site.supply is :solar and may_have(request, site, item))
+}
+
 pub fn fits(screen: Model, desktop: Model) -> Bool {
   screen.kind is :monitor and desktop.connectors.any(plug => screen.connectors.has(plug))
 }
@@ -95,6 +100,27 @@ pub fn usable_models(request: Request, school: School, items: [Item]) -> List<Te
 
 pub fn can_equip(request: Request, school: School, items: [Item]) -> Bool {
   not usable_models(request, school, items).is_empty()
+}
+
+// The most extras that the items hold for a school that has just its classroom so far.
+pub fn most_extras(request: Request, sent: Shipment, items: [Item]) -> Int {
+  school = named(request, sent.school)
+  model = model_of(request, sent.computers[0])
+  allowed = items.filter(item => {
+    may_have(request, school, item) and not (school.supply is :grid and is_saved(request, item))
+  })
+
+  computers = allowed.count(item => item.model == sent.computers[0].model)
+  screens = screen_watts(request, model, allowed)
+  var count = 0, watts = sent.watts
+  while count < computers and count < (school.extra_spares else 0) {
+    watts += model.watts
+    if model.kind is :desktop { watts += (screens.get(count) else break) }
+    if watts > school.available_watts { break }
+    count += 1
+  }
+
+  count
 }
 
 // What's left, with the shipments that match put back.

@@ -14,6 +14,23 @@ pub fn Rounds.requests(self) -> List<Request> {
   requests
 }
 
+// The same, and then each again with schools that ask for extra spares.
+pub fn Rounds.with_and_without_extras(self) -> List<Request> {
+  var rng = random.new(@seed)
+  requests = @requests()
+  requests + requests.map(request => with_extras(edit rng, request))
+}
+
+// Some schools get more power too, or few would have any left for extras.
+pub fn with_extras(edit rng: Rng, take request: Request) -> Request {
+  for edit school in request.schools {
+    if rng.chance(0.8) { school.extra_spares = rng.between(0, 5) }
+    if rng.chance(0.5) { school.available_watts *= 2 }
+  }
+
+  request
+}
+
 type Few = Int where 0 <= it <= 3
 type Draw = Int where 0 <= it <= 40
 type Gift = tower | mini | laptop | netbook | crt | lcd | led

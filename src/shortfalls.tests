@@ -113,7 +113,7 @@ fn machines_first(way: Shortfall) -> (Int, Int, Int) {
 }
 
 test "the ways listed need the least extra power, and the fewest machines" (drawn: Rounds) {
-  for request in drawn.requests() {
+  for request in drawn.with_and_without_extras() {
     plan = classrooms.allocate(request)
     for entry in plan.waiting {
       ways = every_way(request, plain.named(request, entry.school), plain.items_in(plan.unshipped))
