@@ -21,6 +21,7 @@ pub fn passes(request: Request, plan: Plan) -> Bool {
     and ranks_follow_need(request, plan)
     and marks_just_the_overdue(request, plan)
     and turns.pass_nobody_over(request, ranked, plan, unshipped)
+    and no_grid_school_has_saved_extras(request, plan)
 }
 
 fn has_no_repeats(items: [Item]) -> Bool {
@@ -159,6 +160,25 @@ fn marks_just_the_overdue(request: Request, plan: Plan) -> Bool {
   names = Set.of(overdue.map(school => school.name))
   plan.shipments.all(shipment => shipment.is_overdue == names.has(shipment.school))
     and plan.waiting.all(entry => entry.is_overdue == names.has(entry.school))
+}
+
+fn no_grid_school_has_saved_extras(request: Request, plan: Plan) -> Bool {
+  claim if result { promises.no_grid_school_has_saved_extras(request, plan) }
+
+  sites = request.schools.filter(school => school.supply is :solar)
+  names = Set.of(sites.map(site => site.name))
+  plan.shipments.all(shipment => {
+    extras = shipment.computers.last_items(shipment.count_extras(request.policy))
+    lots = extras.chunks_by(item => (item.model[..], item.donor[..]))
+    names.has(shipment.school) or lots.all(lot => is_free_for_the_grid(request, sites, lot[0]))
+  })
+}
+
+fn is_free_for_the_grid(request: Request, sites: [School], computer: Item) -> Bool {
+  model = request.models.get(computer.model) else return false
+  conditions = request.donors.get(computer.donor) else return false
+  model.watts > request.policy.low_power_watts
+    or not sites.any(site => classroom.allows(conditions, site))
 }
 
 fn has_rank(ranked: [School], name: Str, rank: Int) -> Bool {

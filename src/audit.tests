@@ -200,10 +200,28 @@ test "a solar site's first call is enforced, and excuses only low-power computer
   expect not passes(hungry, passing_over(hungry, 0)) and passes(hungry, passing_over(hungry, 1))
 }
 
+test "nor can a school wait while its classroom, or just its monitors, go to others as extras" {
+  schools = [samples.asking(2, school("a")), school("b")]
+  inventory: List<Batch> =
+    each([batch(6, "laptop")], [batch(5, "tower"), batch(3, "mini"), batch(6, "led")])
+  request = request_for(schools, inventory)
+  expect not passes(request, passing_over(request, 1))
+}
+
+test "a grid school's extra is caught if a solar site on the list may have it" {
+  region = each("North", "South")
+  north = School { ..samples.asking(1, school("a")), region: "North" }
+  var request =
+    request_for([north, School { ..school("b", 0), region }], [batch(4, "netbook", "northern")])
+  plan = classrooms.allocate(request)
+  request.schools[1].supply = :solar
+  expect passes(request, plan) == (region == "South")
+}
+
 test "a plan that leaves a school out is refused just when the school had a chance" (
   drawn: Rounds,
 ) {
-  for request in drawn.requests() {
+  for request in drawn.with_and_without_extras() {
     for at, left_out in request.schools {
       plan = passing_over(request, at)
       had_a_chance = plain.missed_its_turn(request, plan, left_out.name)

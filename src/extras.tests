@@ -1,5 +1,4 @@
-// Tries generated rounds with extra spares against the same rounds without, and against
-// plain.tests.
+// Tries generated rounds with extra spares against plain.tests, and the same rounds without them.
 import random
 import ./classrooms { allocate }
 import ./plain

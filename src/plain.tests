@@ -133,10 +133,22 @@ pub fn had_first_call(request: Request, sent: Shipment) -> Bool {
   named(request, sent.school).supply is :solar and is_low_power(request, sent.computers[0])
 }
 
-// True if a classroom for the school is unshipped, or went to schools of lower rank with no
-// first call.
+// The same, with every other shipment's extras put back too.
+fn undoing_with_extras(request: Request, plan: Plan, matches: fn(Shipment) -> Bool) -> List<Item> {
+  var items = undoing(plan, sent => matches(sent))
+  for sent in plan.shipments.filter(shipment => not matches(shipment)) {
+    extras = sent.computers.size - computers_for(request, named(request, sent.school))
+    items.extend(sent.computers.last_items(extras))
+    items.extend(sent.monitors.last_items(extras))
+  }
+
+  items
+}
+
+// True if a classroom for the school is unshipped, went as extras, or went to schools of lower rank
+// with no first call.
 pub fn missed_its_turn(request: Request, plan: Plan, name: Str) -> Bool {
-  within_reach = undoing(plan, sent => {
+  within_reach = undoing_with_extras(request, plan, sent => {
     rank_of(request, sent.school) > rank_of(request, name) and not had_first_call(request, sent)
   })
 
@@ -147,7 +159,7 @@ pub fn missed_its_turn(request: Request, plan: Plan, name: Str) -> Bool {
 pub fn could_call_first(request: Request, plan: Plan, name: Str) -> Bool {
   school = named(request, name)
   if school.supply is :grid { return false }
-  within_reach = undoing(plan, sent => {
+  within_reach = undoing_with_extras(request, plan, sent => {
     rank_of(request, sent.school) >= rank_of(request, name) or not had_first_call(request, sent)
   })
 

@@ -4,7 +4,7 @@ pub module
 
 import json { Json }
 import ./classroom { Needs }
-import ./request { Batch }
+import ./request { Batch, Policy }
 
 pub data Plan {
   shipments: List<Shipment>,
@@ -35,6 +35,11 @@ pub Shipment is Json {
 // Its items by model and donor, in the order of the packing list and of the record.
 pub fn Shipment.lots(self) -> Map<(Text, Text), List<Item>> {
   (@computers + @monitors).group_by(item => (item.model, item.donor))
+}
+
+// How many of its spares are beyond those that the policy asks for.
+internal fn Shipment.count_extras(self, policy: Policy) -> Size {
+  @spares - @seats.ceil_div(policy.seats_per_spare)
 }
 
 pub data Item { serial: Text, model: Text, donor: Text }

@@ -33,6 +33,7 @@ pub spec fn are_kept(request: Request, plan: Plan) -> Bool {
     and ranks_follow_need(request, plan)
     and marks_just_the_overdue(request, plan)
     and nobody_is_passed_over(request, plan)
+    and no_grid_school_has_saved_extras(request, plan)
 }
 
 // A plan knows a school by its name, so a namesake's power or region could excuse a shipment.
@@ -102,6 +103,11 @@ pub spec fn is_classroom(request: Request, school: School, shipment: Shipment) -
 // The spares beyond those that the policy asks for.
 pub spec fn count_extras(policy: Policy, shipment: Shipment) -> Int {
   shipment.spares - shipment.seats.ceil_div(policy.seats_per_spare)
+}
+
+// `items` is the shipment's computers or its monitors.
+pub spec fn extras_among(policy: Policy, shipment: Shipment, items: [Item]) -> [Item] {
+  items.last_items(max(0, count_extras(policy, shipment)))
 }
 
 spec fn are_just_enough(policy: Policy, school: School, seats: Int, spares: Int) -> Bool {
@@ -229,9 +235,16 @@ pub spec fn could_be_sent(request: Request, school: School, shipment: Shipment) 
 }
 
 pub spec fn is_left_after(request: Request, plan: Plan, turn: Int, item: Item) -> Bool {
-  items_in(plan.unshipped).has(item) or any later in plan.shipments {
-    turn_of(request, later) > turn and (later.computers.has(item) or later.monitors.has(item))
-  }
+  items_in(plan.unshipped).has(item)
+    or any shipment in plan.shipments { takes_after(request, shipment, turn, item) }
+}
+
+// Extras leave after every turn, so they're never the reason that a school waits.
+pub spec fn takes_after(request: Request, shipment: Shipment, turn: Int, item: Item) -> Bool {
+  extras_among(request.policy, shipment, shipment.computers).has(item)
+    or extras_among(request.policy, shipment, shipment.monitors).has(item)
+    or (turn_of(request, shipment) > turn
+      and (shipment.computers.has(item) or shipment.monitors.has(item)))
 }
 
 // Turns go by rank, except that all the first calls come before the rest.
@@ -248,6 +261,21 @@ spec fn is_first_call(request: Request, shipment: Shipment) -> Bool {
     and every computer in shipment.computers {
       draw(request, computer) <= request.policy.low_power_watts
     }
+}
+
+pub spec fn no_grid_school_has_saved_extras(request: Request, plan: Plan) -> Bool {
+  every shipment in plan.shipments {
+    (any school in request.schools { school.name == shipment.school and school.supply is :solar })
+      or every extra in extras_among(request.policy, shipment, shipment.computers) {
+        not is_saved(request, extra)
+      }
+  }
+}
+
+pub spec fn is_saved(request: Request, computer: Item) -> Bool {
+  draw(request, computer) <= request.policy.low_power_watts and any site in request.schools {
+    site.supply is :solar and gives_to(request, computer.donor, site)
+  }
 }
 
 // If a round starts from what the last one left, it can't ship a machine that has already gone.

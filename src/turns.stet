@@ -162,16 +162,28 @@ fn piles_in(request: Request, donors: [Text], plan: Plan, unshipped: [Item]) -> 
     invariant every pile in piles { is_uniform(donors, pile) }
     invariant are_piled(piles, Int.max_value(), unshipped)
     invariant every done in plan.shipments[..at] {
-      are_piled(piles, promises.turn_of(request, done), done.computers)
-        and are_piled(piles, promises.turn_of(request, done), done.monitors)
+      are_piled_with_extras(request, piles, done, done.computers)
+        and are_piled_with_extras(request, piles, done, done.monitors)
     }
 
     turn = turn_of(request, sites, shipment)
-    piles.append(piles_of(donors, shipment.computers, turn))
-    piles.append(piles_of(donors, shipment.monitors, turn))
+    extras = shipment.count_extras(request.policy)
+    piles.append(piles_with_extras(donors, shipment.computers, extras, turn))
+    piles.append(piles_with_extras(donors, shipment.monitors, extras, turn))
   }
 
   piles
+}
+
+// The extras, which come last, count as left after every turn.
+fn piles_with_extras(donors: [Text], items: [Item], count: Size, turn: Int) -> List<Pile> {
+  claim every pile in result { is_uniform(donors, pile) }
+  claim are_piled(result, turn, items[..items.size - items.last_items(count).size])
+  claim are_piled(result, Int.max_value(), items.last_items(count))
+
+  extras = items.last_items(count)
+  piles_of(donors, items[..items.size - extras.size], turn)
+    + piles_of(donors, extras, Int.max_value())
 }
 
 fn turn_of(request: Request, sites: Set<request.Name>, shipment: Shipment) -> Int {
@@ -214,6 +226,17 @@ spec fn are_piled(piles: [Pile], turn: Int, items: [Item]) -> Bool {
   every item in items {
     any pile in piles { pile.turn == turn and pile.items.has(item) }
   }
+}
+
+spec fn are_piled_with_extras(
+  request: Request,
+  piles: [Pile],
+  shipment: Shipment,
+  items: [Item],
+) -> Bool {
+  extras = promises.extras_among(request.policy, shipment, items)
+  are_piled(piles, promises.turn_of(request, shipment), items[..items.size - extras.size])
+    and are_piled(piles, Int.max_value(), extras)
 }
 
 spec fn is_in_piles(piles: [Pile], turn: Int, item: Item) -> Bool {
