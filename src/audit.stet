@@ -169,12 +169,30 @@ fn no_grid_school_has_saved_extras(request: Request, plan: Plan) -> Bool {
   names = Set.of(sites.map(site => site.name))
   plan.shipments.all(shipment => {
     extras = shipment.computers.last_items(shipment.count_extras(request.policy))
-    lots = extras.chunks_by(item => (item.model[..], item.donor[..]))
-    names.has(shipment.school) or lots.all(lot => is_free_for_the_grid(request, sites, lot[0]))
+    names.has(shipment.school) or has_nothing_saved(request, sites, extras)
   })
 }
 
-fn is_free_for_the_grid(request: Request, sites: [School], computer: Item) -> Bool {
+fn has_nothing_saved(request: Request, sites: [School], computers: [Item]) -> Bool {
+  proved require sites == request.schools.filter(school => school.supply is :solar)
+  claim if result {
+    every computer in computers { not promises.is_saved(request, computer) }
+  }
+
+  lots = computers.chunks_by(item => (item.model[..], item.donor[..]))
+  prove every computer in computers {
+    any lot in lots {
+      lot[0].model == computer.model and lot[0].donor == computer.donor
+    }
+  }
+
+  lots.all(lot => is_not_saved(request, sites, lot[0]))
+}
+
+fn is_not_saved(request: Request, sites: [School], computer: Item) -> Bool {
+  proved require sites == request.schools.filter(school => school.supply is :solar)
+  claim if result { not promises.is_saved(request, computer) }
+
   model = request.models.get(computer.model) else return false
   conditions = request.donors.get(computer.donor) else return false
   model.watts > request.policy.low_power_watts
