@@ -52,3 +52,13 @@ expect "machines in the record" "$(sed -n '/"delivered"/,$p' second.json | grep 
   $(($(wc -l < shipped)))
 "$PROGRAM" --next second.json | grep -o 'SN[0-9]*' | sort > carried
 grep -o 'SN[0-9]*' request.json | sort | cmp - carried
+
+# With every school asking for all the extras that it may, the same schools are served.
+sed 's/"available_watts"/"extra_spares":1000000000,&/g' request.json > asking.json
+"$PROGRAM" asking.json > extras.txt
+served() { sed -n 's/^\(#.* seats*\) and .* W$/\1/p' "$1"; }
+expect "schools served with extras" "$(served extras.txt | cksum)" "$(served plan.txt | cksum)"
+grep -o 'SN[0-9]*' extras.txt | sort > with_extras
+expect "machines gone from a classroom" $(($(comm -23 shipped with_extras | wc -l))) 0
+expect "some extras are sent" $(($(wc -l < with_extras) > $(wc -l < shipped))) 1
+"$PROGRAM" --next asking.json | grep -o 'SN[0-9]*' | sort | cmp - carried
