@@ -276,6 +276,14 @@ test "extras keep to donors' conditions, and a desktop needs a monitor that fits
     == "a: 3 open-mini, 3 open-led"
 }
 
+test "a school's extras are the gift that only it may have, which leaves the open one" {
+  north = asking(1, School { ..school("a"), region: "North" })
+  expect outcome(
+    [north, asking(1, school("b"))],
+    [batch(4, "laptop"), batch(4, "laptop", "northern")],
+  ) == "a: 4 northern-laptop; b: 4 open-laptop"
+}
+
 test "extras stop at the power limit, to the watt" {
   (watts, sent) = each((179, 3), (180, 4), (224, 4), (225, 5))
   expect outcome([asking(9, school("a", watts))], [batch(9, "laptop")]) == "a: {sent} open-laptop"
