@@ -26,7 +26,7 @@ output was lost.
 | `models` | For each model's name: its `kind` (`laptop`, `desktop` or `monitor`), the most `watts` that one draws, and, unless it's a laptop, its `connectors` (`vga`, `dvi`, `hdmi`, `displayport`, `usb_c`). Give machines that can stand in for each other one name. List an all-in-one as a laptop. |
 | `donors` | For each donor's name: the conditions, all of which a school has to meet. Each is `{"regions": […]}`, `{"tags": […]}` or `{"schools": […]}`, and is met by any one of its choices. |
 | `inventory` | Batches of working units, each with a `donor`, a `model` and `serials`. |
-| `schools` | Each has a `name`, `region`, `pupils`, `class_size`, `working_computers`, `supply` (`grid` or `solar`) and `available_watts`, which is what's left with its existing equipment running. `tags` and `waiting_credit` are optional. |
+| `schools` | Each has a `name`, `region`, `pupils`, `class_size`, `working_computers`, `supply` (`grid` or `solar`) and `available_watts`, which is what's left with its existing equipment running. `tags`, `waiting_credit` and `extra_spares` are optional. |
 | `policy` | Optional: `pupils_per_seat` (2), `seats_per_spare` (10), `low_power_watts` (30) and `overdue_at` (none). |
 | `round` | Optional: this round's number, from 1 (1). |
 | `delivered` | Optional: the record of what has gone. Each entry has a `school`, `round`, `donor`, `model` and `serials`, and may name what's no longer listed. A serial number that's here can't be here again, or in the inventory. |
@@ -34,6 +34,15 @@ output was lost.
 A school whose credit is at least `overdue_at` is overdue. Overdue schools rank above all others,
 from the most credit down, though solar sites keep their first call on low-power computers. The plan
 has `(overdue)` after their names, or `"overdue": true` in JSON.
+
+A school that's far from the workshop can ask for `extra_spares`, a whole number from 0 to a billion.
+Once every classroom is settled, each served school in order of rank gets up to that many more spares
+of its classroom's model, from what's left, with a monitor for each desktop. It may get fewer or none:
+extras keep to donors' conditions and the school's power, and a grid school's are never low-power
+computers that a solar site on the list may have. They count in the shipment's figures, so
+`4 seats and 1 spare` with two extras reads `4 seats and 3 spares`, and in JSON they come last. A
+waiting school gets none, and what it lacks is measured once the extras have gone. `--next` keeps the
+field, so take it out if the school shouldn't get extras with its next classroom too.
 
 ## From one round to the next
 
@@ -123,16 +132,17 @@ than return one that fails. The audit is proved to pass a plan only if it keeps
   model and donor, and no other is listed. So a round whose inventory is what the last one left
   can't ship a serial number again.
 - Every computer and monitor goes to a school that meets its donor's conditions.
-- Every shipment has the fewest seats and spares that meet the policy, all of one model, and a
-  monitor that fits each desktop.
-- No shipment draws more than its school's available power, with the spares plugged in too.
+- Every shipment has the fewest seats and spares that meet the policy, and no more extras than its
+  school asked for. They're all of one model, with a monitor that fits each desktop.
+- No shipment draws more than its school's available power, with the spares and extras plugged in too.
+- No grid school's extras include a low-power computer that a solar site on the list may have.
 - Each school is listed exactly once: with a shipment, or as waiting, with the credit that it came
   with and the seats and spares that it needs.
 - Overdue schools rank first, from the most credit down, and just those are marked. Otherwise ranks
   go by exact pupils per working computer, and then by credit, pupils and name. Both lists are in
   order of rank.
-- No school waits if a classroom for it could be made from what's unshipped and what went to schools
-  of lower rank, leaving aside the low-power classrooms that went to solar sites.
+- No school waits if a classroom for it could be made from what's unshipped, anyone's extras and what
+  went to schools of lower rank, leaving aside the low-power classrooms that went to solar sites.
 - No solar site waits if a low-power classroom for it could be made from the inventory, leaving aside
   the low-power classrooms that went to solar sites of higher rank.
 
@@ -162,13 +172,16 @@ varied models, policies, conditions and class sizes, against [a plain version](s
 - A grid school gets what's saved for solar sites only as a last resort. Solar rules aside, no
   school could have had computers from the unshipped stock that fewer others could use than its
   own, or a set as good that spares monitors which more others could use.
+- Asking for extras changes nobody's classroom, and nor does it change who's served.
+  [Each school in turn](src/extras.tests) gets as many as it can, which come last in its shipment, and
+  leave in order of serial number.
 - The order of the request's lists makes no difference to the plan, and nor do the round's number and
   a record of other machines.
 - Over [runs of five rounds](src/carry.tests), each next request reads back from its JSON and is
   accepted, and its new entries are grouped and ordered as on the packing lists.
 
-The choice among monitors, the preference for hungrier sets, the wording of mistakes, and reading and
-printing are tested by examples.
+The choice among monitors and among extras, the preference for hungrier sets, the wording of mistakes,
+and reading and printing are tested by examples.
 
 A round of 3,000 schools and 100,000 machines, in batches of 20, takes about half a second, or up to
 two if every school is solar. The time grows with the schools times the pairs of model and donor, so
