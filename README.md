@@ -125,42 +125,53 @@ fn main() {
 
 ## How far to trust it
 
-**Checked on every call.** The search isn't proved. `allocate` audits each plan, and panics rather
-than return one that fails. The audit is proved to pass a plan only if it keeps
+**Checked on every call.** The search for a plan isn't proved. So `allocate` audits each plan, and
+panics rather than return one that fails. The audit is proved to pass a plan only if it keeps
 [these promises](src/promises.stet):
 - Each machine in the inventory is listed exactly once, as shipped or as unshipped, with its true
-  model and donor, and no other is listed. So a round whose inventory is what the last one left
-  can't ship a serial number again.
+  model and donor. No other machine is listed.
 - Every computer and monitor goes to a school that meets its donor's conditions.
-- Every shipment has the fewest seats and spares that meet the policy, and no more extras than its
-  school asked for. They're all of one model, with a monitor that fits each desktop.
+- Every shipment has just the seats and spares that the policy calls for, plus no more extras than
+  its school asked for. Its computers are of one model, and each desktop has a monitor that fits.
 - No shipment draws more than its school's available power, with the spares and extras plugged in too.
 - No grid school's extras include a low-power computer that a solar site on the list may have.
-- Each school is listed exactly once: with a shipment, or as waiting, with the credit that it came
-  with and the seats and spares that it needs.
-- Overdue schools rank first, from the most credit down, and just those are marked. Otherwise ranks
-  go by exact pupils per working computer, and then by credit, pupils and name. Both lists are in
-  order of rank.
-- No school waits if a classroom for it could be made from what's unshipped, anyone's extras and what
-  went to schools of lower rank, leaving aside the low-power classrooms that went to solar sites.
-- No solar site waits if a low-power classroom for it could be made from the inventory, leaving aside
-  the low-power classrooms that went to solar sites of higher rank.
+- Each school is listed exactly once, as served or as waiting. One that waits is listed with the
+  credit that it came with, and the seats and spares that it needs.
+- Overdue schools rank first, from the most credit down, and only they are marked overdue. Next come
+  those with the most pupils per working computer. Ties go by credit, pupils and name. The shipments
+  and the waiting list are in order of rank.
+- No school waits if it could have had a classroom from the machines that stayed in stock, went as
+  extras or went to schools of lower rank. The exception is a solar site's low-power classroom, which
+  the site may keep whatever its rank.
+- A solar site waits only if no low-power classroom could be made for it, once the solar sites of
+  higher rank have had their low-power classrooms.
 
-**Proved.** `allocate` and `next_request` refuse a request just when a batch names an unlisted model
-or donor, a school is listed twice, or a serial number is there twice, counting the inventory and the
-record together. [Which spellings count as one name](src/spelling.stet) is only tested.
+**Proved.** Once a request has been read, `allocate` and `next_request` refuse it for these mistakes,
+and for no others:
+- A batch names a model or a donor that isn't listed.
+- A school is listed twice.
+- A serial number is there twice, counting the inventory and `delivered` together.
 
-The next request has the plan's unshipped stock, the next round's number, and each school's new
-computers, power and credit. Its record keeps its entries, and gains just what was shipped, under the
-right school and round. Nothing else changes. Given the audit of each plan,
-[these follow](src/runs.stet) for any run of rounds, with gifts and schools added between them:
-- Every machine is in stock or in the record exactly once, and none is shipped in two rounds.
+The next request has the next round's number, the plan's unshipped stock, and each school's new
+computers, power and credit. `delivered` keeps its entries, and gains just what was shipped, under the
+right school and round. Nothing else changes.
+
+Since each plan is audited, [these hold](src/runs.stet) over any run of rounds, even with gifts and
+schools added between them:
+- Every machine is in stock or in `delivered` exactly once, and none is shipped in two rounds.
 - All of a school's shipments together draw no more than the power that it began with.
 - A school's credit never falls until it gets a classroom.
 
-**Where the proofs stop.** They cover the calls of `allocate` and `next_request` that return, from
-the request to the result. That they do return, and never fail the audit, is only tested. The rules
-for a run don't cover a school or a record that you change by hand, or stock that you take out.
+**Where the proofs stop.**
+- That a plan comes back at all, and never fails the audit, is only tested.
+- Reading the request and printing the result are only tested.
+- A machine is known by its serial number, and a school by its name.
+  [Which spellings count as the same](src/spelling.stet) is only tested. Case doesn't matter, but `O`
+  for `0`, or another kind of hyphen, makes a second machine, which can be shipped too.
+- Each shipment's power is counted at the watts listed in its own round. If you later raise a model's
+  `watts`, lower `available_watts` yourself for the schools that already have it.
+- The rules for a run suppose that each round starts from the last one's `--next`. They don't cover a
+  school or a `delivered` entry that you change by hand, or stock that you take out.
 
 **Only tested.** These are tried on [generated rounds](src/rounds.tests) of up to six schools, with
 varied models, policies, conditions and class sizes, against [a plain version](src/plain.tests):
@@ -169,9 +180,10 @@ varied models, policies, conditions and class sizes, against [a plain version](s
 - Solar sites give up their first call only in a round where that gets another site served. None
   leaves its low-power classroom in stock if taking it would free one for a waiting school, at no
   other school's cost. This test shares the library's code for dealing out the stock.
-- A grid school gets what's saved for solar sites only as a last resort. Solar rules aside, no
-  school could have had computers from the unshipped stock that fewer others could use than its
-  own, or a set as good that spares monitors which more others could use.
+- A grid school gets what's saved for solar sites only as a last resort.
+- Solar rules aside, a school gets the computers that the fewest other schools could use, compared
+  with what stays in stock. Between sets that tie, it avoids monitors that are in more demand than
+  its computers.
 - Asking for extras changes nobody's classroom, and nor does it change who's served.
   [Each school in turn](src/extras.tests) gets as many as it can, which come last in its shipment, and
   leave in order of serial number.
@@ -180,13 +192,15 @@ varied models, policies, conditions and class sizes, against [a plain version](s
 - Over [runs of five rounds](src/carry.tests), each next request reads back from its JSON and is
   accepted, and its new entries are grouped and ordered as on the packing lists.
 
-The choice among monitors and among extras, the preference for hungrier sets, the wording of mistakes,
-and reading and printing are tested by examples.
+The choice among monitors and among extras, the preference for sets that draw more power, and the
+wording of mistakes are tested by examples.
 
 A round of 3,000 schools and 100,000 machines, in batches of 20, takes about half a second, or up to
 two if every school is solar. The time grows with the schools times the pairs of model and donor, so
 the same machines from 20,000 donors take about ten seconds. A million delivered serial numbers add
-half a second, or about a second and 800 MB with `--next` if each has an entry of its own.
+half a second, or about a second and 800 MB with `--next` if each has an entry of its own. But some
+rounds of that size with solar sites take over a minute, which is a bug listed in
+[REVIEWS.md](REVIEWS.md).
 
 Schools are served one at a time, each with what the others will miss least. That doesn't always
 serve as many as the best possible split would. [NOTES.md](NOTES.md) has the finer rules.
