@@ -86,3 +86,84 @@ hurt a school.
 
 Two more were seen, which the owner has already settled as built: serving one school at a time can
 leave one waiting when all could be served, and a solar site never yields for a grid school.
+
+## 2027-01-09, second review
+
+The first review tried extras, shortfalls, `--next` and the JSON. This one looked at the choice of
+classrooms, and at solar sites' yielding. The slow rounds above are still open.
+
+**Tried,** through the built program:
+- 100,000 random rounds of up to eight schools, mostly solar, against a model in Python. Where sites
+  yielded, as they did in 15,020, the model tried every set of sites that could have. Nothing panicked,
+  and every classroom was one that the model could explain, but 30 rounds showed bug 1.
+- The README's two rounds and its two corrections by hand, and its library example in a new project.
+  All were right, and a plan read back from its JSON.
+- Malformed conditions, names in other alphabets, options, links, pipes, closed streams and a full disk.
+- Large rounds with no solar site. 10,000 models took 7 s, conditions that name 2,000 schools each
+  took 4 s, 30,000 schools with a million machines took 16 s, and 100,000 donors took 26 s.
+
+### Bug 1: a school waits because a solar site left its low-power classroom in stock
+
+```json
+{"models": {"Netbook": {"kind": "laptop", "watts": 15}, "T440": {"kind": "laptop", "watts": 45},
+            "X230": {"kind": "laptop", "watts": 35}},
+ "donors": {"Bank": []},
+ "inventory": [
+  {"donor": "Bank", "model": "Netbook", "serials": ["N1", "N2", "N3", "N4", "N5", "N6", "N7"]},
+  {"donor": "Bank", "model": "T440", "serials": ["T1", "T2", "T3"]},
+  {"donor": "Bank", "model": "X230", "serials": ["X1", "X2", "X3", "X4"]}],
+ "schools": [
+  {"name": "Ash", "region": "r", "pupils": 400, "class_size": 2, "working_computers": 1,
+   "supply": "solar", "available_watts": 500},
+  {"name": "Birch", "region": "r", "pupils": 300, "class_size": 4, "working_computers": 1,
+   "supply": "solar", "available_watts": 500},
+  {"name": "Cedar", "region": "r", "pupils": 200, "class_size": 8, "working_computers": 1,
+   "supply": "solar", "available_watts": 500},
+  {"name": "Dale", "region": "r", "pupils": 100, "class_size": 6, "working_computers": 1,
+   "supply": "grid", "available_watts": 500}]}
+```
+
+| School | What `tmp/main` gave it | The right answer |
+|-|-|-|
+| Ash | 2 T440 | 2 Netbook |
+| Birch | 3 X230 | 3 T440 |
+| Cedar | 5 Netbook | 5 Netbook |
+| Dale | **nothing** | 4 X230 |
+| Still in stock | **2 Netbook**, 1 T440, 1 X230 | nothing |
+
+Ash gives up its first call, and its two Netbooks stay in stock. README.md says that no site "leaves
+its low-power classroom in stock if taking it would free one for a waiting school, at no other
+school's cost", and NOTES.md says so under "Solar sites". Here taking it would serve all four. That
+needs no search for the best split: lower Ash's power to 60 W, so that it can't yield, and the program
+itself prints the right answer.
+
+It's the same at real sizes. With classes of 20, 30, 50 and 40, 2,000 W each, and 39 Netbooks, 17 T440
+and 22 X230, Dale waits while 22 laptops stay in stock. With Ash at 200 W, all four are served.
+
+### Bug 2 (small): a school listed twice, once in Turkish capitals, gets two classrooms
+List `Işık` and `IŞIK`, each on the grid with a class of 2 and 500 W, and stock four 45 W laptops. The
+request should be refused with exit 1, since NOTES.md refuses names that differ only in case, and
+README.md says that case doesn't matter. The program exits with 0, and ships two laptops to each.
+`İzmir` and `izmir` are accepted together too.
+
+### For the owner to decide
+These were seen too, and aren't counted as bugs. They go on from the list above.
+
+7. **A school never has enough.** A solar site has 20 pupils, 40 computers and 1,000 W. A grid school
+   has 500 pupils, no computers and 100 W. Each needs three low-power laptops, three arrive each
+   round, and `overdue_at` is 1. After eight rounds the site has 56 computers, and the overdue school
+   has none. Should a school leave the list, or lose its first call, once it has enough?
+8. **A yield in one region can use up a site's power in another.** A site with 350 W is the only school
+   that may have its donor's 15 W laptops and 90 W desktops. It gets three laptops, for 45 W. Add a
+   weak site elsewhere, for which a third site yields, and the first gets the desktops and their
+   monitors, for 345 W. Its laptops stay in stock, nobody gains, and it has 5 W left for later rounds.
+   Yielding together is settled as built, but is this cost wanted?
+9. **A pasted list of serial numbers counts as one machine.** With `"A1"`, `"A2"`, `"A3"` and
+   `"A1, A2, A3"` in stock, one school's packing list reads `A1, A1, A2, A3` and another's `A2, A3`.
+   Should a comma in a serial number be refused?
+10. **A mistake in a model or a donor doesn't say which one.** A model of 90.5 W gets
+    `"models.*.watts": must be a whole number`, and a donor listed twice gets `"donors.*": appears
+    twice`. Among hundreds, that's hard to find.
+11. **The plan doesn't say when donors' conditions rule out monitors,** as it does for computers. It
+    says `lacks 2 monitors`, with two that fit under STILL IN STOCK. So a misspelled region on a gift
+    of monitors can keep a school waiting with no hint of why.
