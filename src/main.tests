@@ -363,6 +363,69 @@ test "a serial number that has gone, or went twice, is refused whatever the opti
   })
 }
 
+fn stocked_with(serials: [Name]) -> Request {
+  Request {
+    models: Map.of_pairs([("T440", Model { kind: :laptop, watts: 45 })]),
+    donors: Map.of_pairs([("Bank", List<request.Condition>())]),
+    inventory: [Batch { donor: "Bank", model: "T440", serials: copy serials }],
+    schools: [asking("Hilltop", 2, 0, none)],
+  }
+}
+
+fn after_sending(gone: Name, in_stock: [Name]) -> Request {
+  entry = Delivery { school: "Lakeside", round: 1, donor: "Bank", model: "T440", serials: [gone] }
+  Request { ..stocked_with(in_stock), round: 2, delivered: [entry] }
+}
+
+fn expect_refusal(request: Request, message: Str) {
+  with_tool(() => {
+    for options in ["", "--json", "--next"] {
+      expect run_command(options, input: json.encode(request))
+        == CommandResult { exit_code: 1, stderr: "classrooms: {message}\n" }
+    }
+  })
+}
+
+test "a machine that has gone is refused with another space, dash or width" with scenarios {
+  again = each("AB- 1", "AB\u{2011}1", "AB\u{2013}1", "\u{ff21}B-1")
+  expect_refusal(
+    after_sending("AB-1", [again, "Z9"]),
+    "the serial number \"{again}\" went to Lakeside in round 1",
+  )
+}
+
+test "so is one that's in stock under two such spellings" with scenarios {
+  expect_refusal(
+    stocked_with(["AB-1", "\u{ff21}B- 1"]),
+    "the serial number \"\u{ff21}B- 1\" is listed twice",
+  )
+}
+
+test "a school that's listed again in Turkish capitals is refused" with scenarios {
+  (first, again) = each(("Işık", "IŞIK"), ("İzmir", "izmir"))
+  schools = [asking(first, 2, 0, none), asking(again, 2, 0, none)]
+  expect_refusal(
+    Request { ..stocked_with(["T1", "T2", "T3", "T4"]), schools },
+    "the school \"{again}\" is listed twice",
+  )
+}
+
+test "hyphens and O for 0 still tell machines apart, and all is printed and ordered as typed" {
+  serials: List<Name> = ["O1", "C 7", "B111", "B11-1", "B1-11", "AB\u{2013}2", "01"]
+  inventory = [Batch { donor: "Bank", model: "T440", serials }]
+  expect_plan([asking("St Mary, Hilltop", 12, 0, none)], inventory, """
+    SHIPMENTS
+    #1 St Mary, Hilltop: 6 seats and 1 spare, 315 W
+      7 x T440 from Bank
+        01, AB\u{2013}2, B1-11, B11-1, B111, C 7
+        O1
+
+    WAITING: none
+
+    STILL IN STOCK: none
+    """)
+}
+
 test "a misspelled field is refused, since its default would hide the loss" {
   typo = example.replace("waiting_credit", "wating_credit")
   expect output_for(typo, false) fails json.Error { .. }
