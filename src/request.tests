@@ -1,3 +1,4 @@
+import random
 import unicode
 import ./samples { batch, delivery, request_for, school }
 
@@ -94,6 +95,7 @@ test "nothing that's invisible, and no kind of space, tells two serial numbers a
   spaces = chars_with("White_Space")
   for space in spaces {
     expect are_one_machine("SN 1", "{space}SN{space}{space}1{space}")
+    expect are_one_machine("SN1", "S{space}N1")
   }
 
   for unseen in chars_with("Default_Ignorable_Code_Point") + chars_with("Control") {
@@ -109,8 +111,85 @@ test "any letter, digit or sign does" {
   for seen in ["Lu", "Ll", "Nd", "P", "S"].flat_map(category => chars_with(category)) {
     expect not are_one_machine("SN1", "SN{seen}1")
   }
+}
 
-  expect not are_one_machine("SN1", "SN 1")
+fn chars_from(first: Int, last: Int) -> List<Char> {
+  List.filled_by(last - first + 1, at => Char.of(u32(first + at)) else panic("a character"))
+}
+
+test "no character differs from itself in another case" {
+  for char in chars_with("Cased") {
+    for other in [unicode.upper_char(char), unicode.lower_char(char), unicode.title_char(char)] {
+      expect are_one_machine("S{char}1", "S{other}1")
+    }
+  }
+}
+
+test "just the dashes and the minus sign count as a hyphen" {
+  dashes = chars_with("Dash_Punctuation") + ['\u{2212}']
+  for sign in chars_with("P") + chars_with("S") {
+    expect are_one_machine("B-1", "B{sign}1") == dashes.has(sign)
+  }
+}
+
+test "each full-width character counts as its ordinary one" {
+  for wide in chars_from(0xff01, 0xff60) + chars_from(0xffe0, 0xffe6) {
+    // NFKC goes on to take the ordinary macron apart.
+    ordinary = if wide == '\u{ffe3}' { "\u{af}" } else { unicode.nfkc("{wide}") }
+    expect are_one_machine("S{ordinary}1", "S{wide}1")
+  }
+}
+
+// The spellings in a row count as the same, and differ from those in any other row.
+const spellings: List<List<Text>> = [
+  ["i", "I", "ı", "İ", "I\u{307}", "i\u{307}", "\u{ff29}", "\u{ff49}\u{307}"],
+  ["í", "Í", "ı\u{301}", "İ\u{301}"],
+  ["ị", "Ị", "ı\u{323}", "İ\u{323}"],
+  ["l", "L"],
+  ["z", "Z", "\u{ff3a}"],
+  ["ż", "Ż", "\u{ff3a}\u{307}", "z\u{200b}\u{307}"],
+  ["o", "O", "\u{ff4f}"],
+  ["0", "\u{ff10}"],
+  ["1", "\u{ff11}"],
+  ["\u{b9}"],
+  ["-", "\u{2011}", "\u{2014}", "\u{2212}", "\u{ff0d}"],
+  ["--", "\u{2013}-"],
+  ["_", "\u{ff3f}"],
+]
+
+const gaps: List<Text> = ["", "", " ", "  ", "\t", "\u{a0}", "\u{3000}", "\u{200b}", "\u{ad}"]
+
+fn typed(edit rng: random.Rng, rows: [Int]) -> Text {
+  var text = copy gaps[rng.below(gaps.size)]
+  for row in rows {
+    text.add(spellings[row][rng.below(spellings[row].size)])
+    text.add(gaps[rng.below(gaps.size)])
+  }
+
+  text
+}
+
+fn is_refused(request: Request) -> Bool {
+  request.validate() catch _ { return true }
+  false
+}
+
+test "two spellings are refused as a repeat just when they count as the same" (seed: u32) {
+  var rng = random.new(seed)
+  rows = List.filled_by(rng.between(1, 5), _ => rng.below(spellings.size))
+  var other_rows = copy rows
+  if rng.chance(0.5) { other_rows[rng.below(rows.size)] = rng.below(spellings.size) }
+
+  first = typed(edit rng, rows)
+  again = typed(edit rng, other_rows)
+  for request in [
+    with_record([], [first, again]),
+    with_record([delivery("Hill", 1, [first])], [again]),
+    with_record([delivery("Hill", 1, [first]), delivery("Lake", 2, [again])], []),
+    request_for([school(first), school(again)], []),
+  ] {
+    expect is_refused(request) == (rows == other_rows)
+  }
 }
 
 fn with_record(record: [Delivery], in_stock: [Name]) -> Request {
@@ -120,9 +199,9 @@ fn with_record(record: [Delivery], in_stock: [Name]) -> Request {
 
 test "a serial number that has gone is refused, as it's spelled in the inventory" {
   record = [delivery("Hill", 1, ["A"]), delivery("Lake", 9, ["B", "SN 1"]), delivery("Elm", 2, [])]
-  again = each("SN 1", " sn 1", "\u{feff}SN\u{a0}1")
-  expect with_record(record, ["SN1", again]).validate() fails :already_delivered(again, "Lake", 9)
-  expect with_record(record, ["SN1"]).validate() succeeds
+  again = each("SN 1", " sn 1", "\u{feff}SN\u{a0}1", "SN1")
+  expect with_record(record, ["SN-1", again]).validate() fails :already_delivered(again, "Lake", 9)
+  expect with_record(record, ["SN-1"]).validate() succeeds
 }
 
 test "a serial number can't be in the record twice, in one entry or in two" {
