@@ -18,12 +18,13 @@
 7. Asking for extras never changes which schools are served in that round, or takes a machine from
    anyone's classroom.
 8. No school gets more extras than it asked for.
+9. No machine or school is accepted twice under spellings that count as the same.
 
 Over any run of rounds joined by `--next`, with new gifts added between them:
 
-9. Every machine is in stock or in the record exactly once, so none is shipped twice.
-10. All of a school's shipments together draw no more than the power that it began with.
-11. A school's credit never falls until it gets a classroom.
+10. Every machine is in stock or in the record exactly once, so none is shipped twice.
+11. All of a school's shipments together draw no more than the power that it began with.
+12. A school's credit never falls until it gets a classroom.
 
 ## Other rules
 
@@ -88,10 +89,8 @@ Over any run of rounds joined by `--next`, with new gifts added between them:
   none does.
 
 ### The request and its record
-- Serial numbers or school names are refused as repeats if they differ only in case, in surrounding
-  spaces, in invisible characters, or in how an accent or a gap between words was typed. Look-alikes
-  such as O and 0 count as different. Everything else is matched exactly, so a misspelled condition
-  rules a school out.
+- README.md says which spellings count as the same. That's only for finding repeats. Everything else
+  is matched exactly, so a misspelled condition rules a school out.
 - A serial number in `delivered` is refused if it's blank, is there twice, or is in the inventory too.
   Otherwise the record doesn't affect the plan. Its names and rounds aren't compared with the rest of
   the request, so an entry may even be from a later round.

@@ -44,6 +44,24 @@ computers that a solar site on the list may have. They count in the shipment's f
 waiting school gets none, and what it lacks is measured once the extras have gone. `--next` keeps the
 field, so take it out if the school shouldn't get extras with its next classroom too.
 
+### Repeats
+
+A serial number can be there only once, in the inventory and `delivered` together, and so can a
+school's name in `schools`. In looking for repeats:
+- Case, invisible characters and the way that an accent was typed are ignored.
+- Spaces are ignored wherever they are, so `AB- 1` repeats `AB-1`.
+- Every dash (Unicode's dash punctuation, and the minus sign) counts as a hyphen.
+- A full-width character counts as its ordinary one.
+- i, I, ı and İ count as one letter, so `IŞIK` repeats `Işık`.
+
+Nothing else is ignored. Hyphens and accents matter, so `B1-11`, `B11-1` and `B111` are three
+machines. Other look-alikes differ too, such as O and 0, or a Latin A and a Cyrillic one, so a machine
+that's retyped with one of those can ship again. Everything is printed and ordered as typed, and
+donors' conditions are matched exactly.
+
+These refusals hold in the library too, and for a request that `--next` wrote earlier, which you then
+have to correct by hand.
+
 ## From one round to the next
 
 **Round 1.** Print the plan, ship it, and then write the next request from the same file. Give it a
@@ -166,8 +184,8 @@ schools added between them:
 - That a plan comes back at all, and never fails the audit, is only tested.
 - Reading the request and printing the result are only tested.
 - A machine is known by its serial number, and a school by its name.
-  [Which spellings count as the same](src/spelling.stet) is only tested. Case doesn't matter, but `O`
-  for `0`, or another kind of hyphen, makes a second machine, which can be shipped too.
+  [Which spellings count as the same](src/spelling.stet) is only tested, and has the limits that
+  [Repeats](#repeats) gives.
 - Each shipment's power is counted at the watts listed in its own round. If you later raise a model's
   `watts`, lower `available_watts` yourself for the schools that already have it.
 - The rules for a run suppose that each round starts from the last one's `--next`. They don't cover a
