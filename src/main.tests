@@ -410,6 +410,15 @@ test "a school that's listed again in Turkish capitals is refused" with scenario
   )
 }
 
+test "a pasted list of serial numbers is refused, in stock or in the record" with scenarios {
+  (request, pasted) = each(
+    (stocked_with(["A1", "A2", "A3", "A1, A2, A3"]), "A1, A2, A3"),
+    (stocked_with(["A1\u{ff0c}A2"]), "A1\u{ff0c}A2"),
+    (after_sending("A1,A2", ["A1", "A2"]), "A1,A2"),
+  )
+  expect_refusal(request, "the serial number \"{pasted}\" has a comma, so it may be a pasted list")
+}
+
 test "hyphens and O for 0 still tell machines apart, and all is printed and ordered as typed" {
   serials: List<Name> = ["O1", "C 7", "B111", "B11-1", "B1-11", "AB\u{2013}2", "01"]
   inventory = [Batch { donor: "Bank", model: "T440", serials }]
