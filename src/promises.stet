@@ -13,6 +13,13 @@ pub spec fn is_valid(request: Request) -> Bool {
       serial => spelling.key(serial)
     )
     and request.schools.all_distinct(school => spelling.key(school.name))
+    and have_no_commas(serials_in(request.inventory))
+    and have_no_commas(serials_gone(request.delivered))
+}
+
+// A packing list puts commas between machines, so a serial number with one would read as several.
+pub spec fn have_no_commas(serials: [Name]) -> Bool {
+  every serial in serials { not serial.contains(",") and not serial.contains("\u{ff0c}") }
 }
 
 pub spec fn serials_in(batches: [Batch]) -> [Name] { batches.flat_map(batch => batch.serials) }
