@@ -59,6 +59,10 @@ machines. Other look-alikes differ too, such as O and 0, or a Latin A and a Cyri
 that's retyped with one of those can ship again. Everything is printed and ordered as typed, and
 donors' conditions are matched exactly.
 
+A serial number with a comma, ordinary or full-width, is refused too, in the inventory or in
+`delivered`, since it may be a pasted list. Other names may have commas. A list that's pasted without
+commas, such as `A1 A2 A3`, isn't noticed, and counts as one machine.
+
 These refusals hold in the library too, and for a request that `--next` wrote earlier, which you then
 have to correct by hand.
 
@@ -169,6 +173,7 @@ and for no others:
 - A batch names a model or a donor that isn't listed.
 - A school is listed twice.
 - A serial number is there twice, counting the inventory and `delivered` together.
+- A serial number in either has a comma.
 
 The next request has the next round's number, the plan's unshipped stock, and each school's new
 computers, power and credit. `delivered` keeps its entries, and gains just what was shipped, under the

@@ -88,7 +88,7 @@ fn gifts(edit rng: Rng, request: Request) -> List<Batch> {
   List.filled_by(rng.below(4), at => Batch {
     donor: request.donors.keys()[rng.below(request.donors.size)],
     model: request.models.keys()[rng.below(request.models.size)],
-    serials: List.filled_by(rng.below(8), n => "round {request.round}, {at}.{n}"),
+    serials: List.filled_by(rng.below(8), n => "round {request.round}: {at}.{n}"),
   })
 }
 

@@ -76,6 +76,7 @@ pub type Mistake =
   | repeated_serial(Text)
   | repeated_school(Text)
   | already_delivered(serial: Text, school: Text, round: Positive)
+  | comma_in_serial(Text)
 
 pub Mistake is Shown {
   fn text(self) -> Text {
@@ -86,6 +87,8 @@ pub Mistake is Shown {
       :repeated_school(name) => "the school \"{name}\" is listed twice"
       :already_delivered(serial, school, round) =>
         "the serial number \"{serial}\" went to {school} in round {round}"
+      :comma_in_serial(serial) =>
+        "the serial number \"{serial}\" has a comma, so it may be a pasted list"
     }
   }
 }
@@ -97,6 +100,9 @@ pub fn Request.validate(self) fails Mistake {
   spec in_stock = promises.serials_in(@inventory)
   spec recorded = promises.serials_gone(@delivered)
   proof distinct_together(in_stock, recorded)
+
+  for batch in @inventory { refuse_commas(batch.serials) }
+  for entry in @delivered { refuse_commas(entry.serials) }
 
   gone = index_by_serial(@delivered)
   var serials = Set<Text>()
@@ -121,6 +127,14 @@ pub fn Request.validate(self) fails Mistake {
   }
 
   refuse_namesakes(@schools)
+}
+
+fn refuse_commas(serials: [Name]) fails Mistake {
+  claim succeeds == promises.have_no_commas(serials)
+
+  for serial in serials {
+    if serial.contains(",") or serial.contains("，") { fail :comma_in_serial(serial) }
+  }
 }
 
 fn refuse_namesakes(schools: [School]) fails Mistake {

@@ -107,9 +107,19 @@ test "nothing that's invisible, and no kind of space, tells two serial numbers a
   }
 }
 
+// A comma can only be tried in a school's name. Anything else is tried in a serial number too.
+fn count_as_one(first: Str, second: Str) -> Bool {
+  are_one_school = is_refused(request_for([school(first), school(second)], []))
+  if not second.contains(",") and not second.contains("\u{ff0c}") {
+    expect are_one_machine(first, second) == are_one_school
+  }
+
+  are_one_school
+}
+
 test "any letter, digit or sign does" {
   for seen in ["Lu", "Ll", "Nd", "P", "S"].flat_map(category => chars_with(category)) {
-    expect not are_one_machine("SN1", "SN{seen}1")
+    expect not count_as_one("SN1", "SN{seen}1")
   }
 }
 
@@ -128,7 +138,7 @@ test "no character differs from itself in another case" {
 test "just the dashes and the minus sign count as a hyphen" {
   dashes = chars_with("Dash_Punctuation") + ['\u{2212}']
   for sign in chars_with("P") + chars_with("S") {
-    expect are_one_machine("B-1", "B{sign}1") == dashes.has(sign)
+    expect count_as_one("B-1", "B{sign}1") == dashes.has(sign)
   }
 }
 
@@ -136,7 +146,7 @@ test "each full-width character counts as its ordinary one" {
   for wide in chars_from(0xff01, 0xff60) + chars_from(0xffe0, 0xffe6) {
     // NFKC goes on to take the ordinary macron apart.
     ordinary = if wide == '\u{ffe3}' { "\u{af}" } else { unicode.nfkc("{wide}") }
-    expect are_one_machine("S{ordinary}1", "S{wide}1")
+    expect count_as_one("S{ordinary}1", "S{wide}1")
   }
 }
 
@@ -210,6 +220,15 @@ test "a serial number can't be in the record twice, in one entry or in two" {
   in_two = [delivery("Hill", 1, ["SN 1"]), delivery("Lake", 2, [again])]
   expect with_record(in_one, []).validate() fails :repeated_serial(again)
   expect with_record(in_two, []).validate() fails :repeated_serial(again)
+}
+
+test "a serial number can't have a comma, but any other name can" {
+  pasted = each("A1, A2", ",", "A1\u{ff0c}")
+  expect with_record([], ["A1", pasted]).validate() fails :comma_in_serial(pasted)
+  expect with_record([delivery("Hill", 1, [pasted])], []).validate() fails :comma_in_serial(pasted)
+
+  entry = Delivery { school: pasted, round: 1, donor: pasted, model: pasted, serials: ["A1"] }
+  expect Request { ..with_record([entry], []), schools: [school(pasted)] }.validate() succeeds
 }
 
 test "rounds count from 1, and a serial number in the record can't be blank" {
