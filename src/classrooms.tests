@@ -309,18 +309,25 @@ test "a grid school's extras are never what a solar site on the list may have" {
   expect outcome([north], inventory) == "a: 4 northern-netbook, 7 open-netbook"
 }
 
-// What would be shipped and left if just these sites gave up their first call.
-fn plan_if_yielding(request: Request, sites: [Text]) -> Plan {
+fn set_out(request: Request) -> (Stock, List<Applicant>) {
   applicants = request.schools
     .map(listed => Applicant.new(request, listed, plain.rank_of(request, listed.name)))
     .sorted_by(applicant => applicant.rank)
   var stock = Stock.new(request)
   stock.save_for_solar(applicants)
   stock.arrange_by(offers.count_demand(stock, applicants))
+  (stock, applicants)
+}
 
-  round = deal(stock, applicants, Set.of(sites.map(site => plain.rank_of(request, site))))
-  shipments = round.shipments.sorted_by(sent => sent.rank)
-  Plan { shipments, waiting: [], unshipped: round.stock.remaining() }
+fn Round.as_plan(self) -> Plan {
+  shipments = @shipments.sorted_by(sent => sent.rank)
+  Plan { shipments, waiting: [], unshipped: @stock.remaining() }
+}
+
+// What would be shipped and left if just these sites gave up their first call.
+fn plan_if_yielding(request: Request, sites: [Text]) -> Plan {
+  (stock, applicants) = set_out(request)
+  deal(stock, applicants, Set.of(sites.map(site => plain.rank_of(request, site)))).as_plan()
 }
 
 fn is_served(plan: Plan, name: Str) -> Bool { plan.shipments.any(sent => sent.school == name) }
@@ -375,40 +382,22 @@ test "the same holds where sites compete for a few computers, and some do yield"
   expect yields >= 100
 }
 
-// True if the site was sent ordinary computers, and those and what's unshipped hold both a
-// low-power classroom for it and a classroom for a waiting school.
-fn stands_in_the_way(request: Request, plan: Plan, sent: Shipment) -> Bool {
-  site = plain.named(request, sent.school)
-  within_reach = plain.undoing(plan, other => other == sent)
-  site.supply is :solar
-    and not plain.had_first_call(request, sent)
-    and plain.can_equip_with_low_power(request, site, within_reach)
-    and plan.waiting.any(entry => {
-      plain.can_equip(request, plain.named(request, entry.school), within_reach)
-    })
-}
-
 fn serves_more(plan: Plan, other: Plan) -> Bool {
   plan.shipments.size > other.shipments.size
     and other.shipments.all(sent => is_served(plan, sent.school))
 }
 
-fn subsets_of(names: [Text]) -> List<List<Text>> {
-  var subsets: List<List<Text>> = [[]]
-  for name in names { subsets.append(subsets.map(subset => subset + [name])) }
-  subsets
-}
-
-// The plan doesn't say who yielded, so this tries every set of sites that would explain it.
+// Deals again with each such site's first call back, whoever might then gain, and by way of whom.
 fn check_each_yield(request: Request) {
   plan = allocate(request)
-  sites = request.schools.filter(listed => listed.supply is :solar).map(site => "{site.name}")
-  suspects = plan.shipments.filter(sent => stands_in_the_way(request, plan, sent))
-  expect suspects.is_empty() or subsets_of(sites).any(yielding => {
-    plan_if_yielding(request, yielding).shipments == plan.shipments and not suspects.any(sent => {
-      serves_more(plan_if_yielding(request, yielding.filter(site => site != sent.school)), plan)
-    })
-  })
+  (stock, applicants) = set_out(request)
+  round = best_round(stock, applicants)
+  expect round.as_plan().shipments == plan.shipments
+
+  for sent in plan.shipments.filter(sent => plain.leaves_its_classroom(request, plan, sent)) {
+    trial = deal(stock, applicants, round.yielding.difference(Set.of([sent.rank])))
+    expect not serves_more(trial.as_plan(), plan)
+  }
 }
 
 test "no school waits just because a site left its low-power classroom in stock" (drawn: Rounds) {
@@ -420,4 +409,9 @@ test "the same holds where sites compete, and several could yield" {
   for n in 0..2000 {
     check_each_yield(rounds.contested_request(edit rng, 4 + n % 4))
   }
+}
+
+test "the same holds where there's just enough for everyone" {
+  var rng = random.new(4)
+  for _ in 0..3000 { check_each_yield(rounds.tight_request(edit rng)) }
 }

@@ -71,6 +71,22 @@ test "a grid school gets what's saved for solar sites only if nothing else would
   }
 }
 
+fn check_unused_classrooms(request: Request) {
+  plan = allocate(request)
+  for sent in plan.shipments.filter(sent => plain.leaves_its_classroom(request, plan, sent)) {
+    freed = undoing(plan, other => other == sent)
+    expect not plan.waiting.any(entry => can_equip(request, named(request, entry.school), freed))
+  }
+}
+
+test "no site leaves its low-power classroom in stock, and takes one that a waiting school could use" {
+  var rng = random.new(5)
+  for _ in 0..3000 { check_unused_classrooms(rounds.tight_request(edit rng)) }
+  for _ in 0..2000 {
+    check_unused_classrooms(rounds.contested_request(edit rng, 7))
+  }
+}
+
 // How many schools could use the computer, if they were first in line.
 fn demand_for(request: Request, computer: Item) -> Int {
   request.schools.count(school => {

@@ -171,6 +171,15 @@ pub fn can_equip_with_low_power(request: Request, school: School, items: [Item])
   can_equip(request, school, thrifty)
 }
 
+// True if it's a site that was sent ordinary computers, and has a low-power classroom in stock, if
+// need be with its own monitors.
+pub fn leaves_its_classroom(request: Request, plan: Plan, sent: Shipment) -> Bool {
+  site = named(request, sent.school)
+  site.supply is :solar
+    and not had_first_call(request, sent)
+    and can_equip_with_low_power(request, site, undoing(plan, other => other == sent))
+}
+
 // No generated figure comes near a billion.
 pub fn next_request(request: Request, plan: Plan) -> Request {
   var next = copy request

@@ -89,6 +89,33 @@ pub fn contested_request(edit rng: Rng, largest_batch: Int = 4) -> Request {
   samples.request_for(schools, inventory)
 }
 
+// The stock is a classroom for each school and little else, so one wrong choice can leave a school
+// waiting, by way of others that then choose differently.
+pub fn tight_request(edit rng: Rng) -> Request {
+  schools = List.filled_by(rng.between(4, 7), at => School {
+    ..samples.school("s{at}", if rng.chance(0.2) { 150 } else { 900 }, 2 * rng.between(1, 5)),
+    region: if rng.chance(0.7) { "North" } else { "South" },
+    supply: if rng.chance(0.75) { :solar } else { :grid },
+  })
+
+  models = ["netbook", "netbook", "mini", "laptop", "notebook", "tower"]
+  var inventory = List<Batch>()
+  for at, school in schools {
+    model = models[rng.below(models.size)]
+    donor = if school.region == "North" and rng.chance(0.2) { "northern" } else { "open" }
+    count = school.class_size / 2 + rng.between(1, if rng.chance(0.8) { 1 } else { 2 })
+    parts: List<Text> = if model is "mini" | "tower" { [model, "led"] } else { [model] }
+    for name in parts {
+      serials: List<request.Name> = List.filled_by(count, n => "{name}{at}.{n}")
+      inventory.push(Batch { donor, model: name, serials })
+    }
+  }
+
+  var tight = samples.request_for(schools, inventory)
+  tight.models["notebook"] = Model { kind: :laptop, watts: 35 }
+  tight
+}
+
 const regions: List<Text> = ["North", "South", "East"]
 const tags: List<Text> = ["public", "primary", "rural"]
 
