@@ -97,7 +97,7 @@ fn Round.undo_needless_yields(edit self, stock: Stock, applicants: [Applicant]) 
   while not is_settled {
     is_settled = true
     for rank in @yielding.keys() {
-      if not @may_hold_up_a_school(applicants[rank - 1]) { continue }
+      if not @leaves_low_power_unused(applicants[rank - 1]) { continue }
       trial = deal(stock, applicants, @yielding.difference(Set.of([rank])))
       if trial.unserved.size < @unserved.size and @waiting_ranks().has_all(trial.waiting_ranks()) {
         self = trial
@@ -108,18 +108,16 @@ fn Round.undo_needless_yields(edit self, stock: Stock, applicants: [Applicant]) 
 }
 
 // True if, with the site's ordinary computers sent back, the stock would have a low-power classroom
-// for it, and one for a waiting school. This spares most sites a trial, which takes a whole deal.
-// It leaves the round as it was.
-fn Round.may_hold_up_a_school(edit self, site: Applicant) -> Bool {
+// for it. It leaves the round as it was.
+fn Round.leaves_low_power_unused(edit self, site: Applicant) -> Bool {
   sent = @shipments.first_where(shipment => shipment.rank == site.rank)
     else panic("a site yields only if it's served")
   if @stock.is_low_power(sent.computers[0].model) { return false }
 
   borrowed = @stock.take_back(sent.computers + sent.monitors)
-  has_both = offers.best_offer(@stock, site, shelf => shelf.is_low_power) is not none
-    and @unserved.any(applicant => offers.best_offer(@stock, applicant, _ => true) is not none)
+  has_one = offers.best_offer(@stock, site, shelf => shelf.is_low_power) is not none
   _ = @stock.hand_out(borrowed)
-  has_both
+  has_one
 }
 
 fn Round.waiting_ranks(self) -> Set<Int> { Set.of(@unserved.map(applicant => applicant.rank)) }
