@@ -19,12 +19,14 @@
    anyone's classroom.
 8. No school gets more extras than it asked for.
 9. No machine or school is accepted twice under spellings that count as the same.
+10. No solar site leaves its low-power classroom in stock if taking it would get a waiting school
+    served, at no other school's cost.
 
 Over any run of rounds joined by `--next`, with new gifts added between them:
 
-10. Every machine is in stock or in the record exactly once, so none is shipped twice.
-11. All of a school's shipments together draw no more than the power that it began with.
-12. A school's credit never falls until it gets a classroom.
+11. Every machine is in stock or in the record exactly once, so none is shipped twice.
+12. All of a school's shipments together draw no more than the power that it began with.
+13. A school's credit never falls until it gets a classroom.
 
 ## Other rules
 
@@ -58,13 +60,19 @@ Over any run of rounds joined by `--next`, with new gifts added between them:
 - A site's first call includes the monitors for its low-power desktops. Low-power monitors aren't
   otherwise saved.
 - A solar site that can run ordinary computers gives up its first call only if it's served anyway,
-  and only in a round where yielding gets another solar site served. The sites that can yield do so
-  together. One whose low-power classroom would then stay in stock keeps its first call, if that
-  frees a classroom for a waiting school and costs no other school its own.
+  and only in a round where yielding gets another solar site served. The sites that can yield start
+  by doing so together.
+- A site whose low-power classroom would then stay in stock gets its first call back, or else goes
+  back for just that classroom, if either gets a waiting school served and costs no school its own.
+  The others choose again, so the school that gains needn't get the site's computers.
+- It also goes back for it if a waiting school could use what the site was sent. What it frees then
+  goes by rank, so a school may lose its classroom when the others choose again.
+- A site that goes back for a classroom has it after the first calls, and before anyone else. It
+  keeps it even if one that's in less demand is then left in stock.
 - A site never yields for a grid school. So a grid school of higher rank with a weak supply can wait,
   while ordinary computers that the site could have run stay in stock.
-- Yielding may cost a grid school its classroom, even for a site of lower rank. And since sites yield
-  together, one can get ordinary computers while a grid school gets low-power ones.
+- Yielding may cost a grid school its classroom, even for a site of lower rank. And since sites start
+  by yielding together, one can get ordinary computers while a grid school gets low-power ones.
 
 ### Extra spares
 - Once every classroom is settled, each served school in order of rank gets as many extras as it can,

@@ -196,17 +196,19 @@ schools added between them:
 - The rules for a run suppose that each round starts from the last one's `--next`. They don't cover a
   school or a `delivered` entry that you change by hand, or stock that you take out.
 
-**Only tested.** These are tried on [generated rounds](src/rounds.tests) of up to six schools, with
+**Only tested.** These are tried on [generated rounds](src/rounds.tests) of up to seven schools, with
 varied models, policies, conditions and class sizes, against [a plain version](src/plain.tests):
 - Each shortfall is just enough for a classroom, and those listed need the least extra power and the
   fewest machines.
 - Solar sites give up their first call only in a round where that gets another site served. None
-  leaves its low-power classroom in stock if taking it would free one for a waiting school, at no
-  other school's cost. This test shares the library's code for dealing out the stock.
+  leaves its low-power classroom in stock if its first call would get a waiting school served, at no
+  other school's cost, even by way of other schools. These tests share the library's code for dealing
+  out the stock.
+- Nor does a site leave it in stock if a waiting school could use what the site was sent.
 - A grid school gets what's saved for solar sites only as a last resort.
 - Solar rules aside, a school gets the computers that the fewest other schools could use, compared
   with what stays in stock. Between sets that tie, it avoids monitors that are in more demand than
-  its computers.
+  its computers. This leaves out a solar site that went back for a classroom in stock.
 - Asking for extras changes nobody's classroom, and nor does it change who's served.
   [Each school in turn](src/extras.tests) gets as many as it can, which come last in its shipment, and
   leave in order of serial number.

@@ -55,90 +55,136 @@ fn draw_up(request: Request) -> Plan {
   }
 }
 
+// The solar sites that give up their first call, by rank. Some have gone back for a low-power
+// classroom that was left in stock, which they get if the first calls still leave it.
+type Yields = Map<Int, Offer?>
+
 // One attempt at sharing out the stock.
-data Round {
-  yielding: Set<Int>,  // The ranks of the solar sites that give up their first call.
-  stock: Stock,
-  shipments: List<Shipment>,
-  unserved: List<Applicant>,
-}
+data Round { yields: Yields, stock: Stock, shipments: List<Shipment>, unserved: List<Applicant> }
 
 // A solar site with power to spare can take the only computers that a weaker site could run. So if
 // a site is left waiting, this also tries sending ordinary computers to the sites that can run
 // them, and keeps whichever round serves the highest-ranked site that the other doesn't.
 fn best_round(stock: Stock, applicants: [Applicant]) -> Round {
   sites = applicants.filter(applicant => applicant.school.supply is :solar)
-  usual = deal(stock, applicants, Set())
+  usual = deal(stock, applicants, Map())
   if usual.serves(sites).all(is_served => is_served) { return usual }
 
   strong = sites.filter(
     site => offers.best_offer(stock, site, shelf => not shelf.is_low_power) is not none
   )
-  var yielding = Set.of(strong.map(site => site.rank))
-  while not yielding.is_empty() {
-    var other = deal(stock, applicants, yielding)
-    stranded = other.waiting_ranks().intersection(yielding)
-    if stranded.is_empty() {
-      other.undo_needless_yields(stock, applicants)
-      return if other.serves(sites) > usual.serves(sites) { other } else { usual }
-    }
+  if strong.is_empty() { return usual }
 
-    // A site gives up its first call only if it's served without it.
-    yielding = yielding.difference(stranded)
-  }
-
-  usual
+  yields: Yields = Map.of(strong, site => (site.rank, none))
+  var other = deal_stranding_none(stock, applicants, yields)
+  other.undo_needless_yields(stock, applicants)
+  if other.serves(sites) > usual.serves(sites) { other } else { usual }
 }
 
-// Gives a site its first call back if that gets a waiting school served, and costs no school its
-// classroom. That changes what's left for the other sites, so it goes on until none is given back.
+// A site gives up its first call only if it's served without it.
+fn deal_stranding_none(stock: Stock, applicants: [Applicant], take yields: Yields) -> Round {
+  loop {
+    round = deal(stock, applicants, yields)
+    waiting = round.waiting_ranks()
+    if not yields.any((rank, _) => waiting.has(rank)) { return round }
+    yields.retain((rank, _) => not waiting.has(rank))
+  }
+}
+
+// A site that was sent ordinary computers, though it could have had low-power ones from the stock.
+data Unused {
+  rank: Int,
+  classrooms: List<Offer>,  // One of each such model, from the best down.
+  is_in_the_way: Bool,      // What it was sent would make up a classroom for a waiting school.
+}
+
+// Goes on until no school waits because a site left a low-power classroom in stock. Each change
+// leaves other machines unused, so the sites are looked at afresh each time.
 fn Round.undo_needless_yields(edit self, stock: Stock, applicants: [Applicant]) {
-  var is_settled = false
-  while not is_settled {
-    is_settled = true
-    for rank in @yielding.keys() {
-      if not @leaves_low_power_unused(applicants[rank - 1]) { continue }
-      trial = deal(stock, applicants, @yielding.difference(Set.of([rank])))
-      if trial.unserved.size < @unserved.size and @waiting_ranks().has_all(trial.waiting_ranks()) {
-        self = trial
-        is_settled = false
-      }
-    }
+  while @has_waiting_school_for(stock) {
+    var unused = @yields.keys().filter_map(rank => @unused_by(applicants[rank - 1]))
+    unused.sort_by(site => (not site.is_in_the_way, site.rank))
+    if @try_each(stock, applicants, unused) { continue }
+
+    site = unused.first_where(listed => listed.is_in_the_way) else return
+    @yields[site.rank] = some(site.classrooms[0])
+    self = deal_stranding_none(stock, applicants, @yields)
   }
 }
 
-// True if, with the site's ordinary computers sent back, the stock would have a low-power classroom
-// for it. It leaves the round as it was.
-fn Round.leaves_low_power_unused(edit self, site: Applicant) -> Bool {
-  sent = @shipments.first_where(shipment => shipment.rank == site.rank)
-    else panic("a site yields only if it's served")
-  if @stock.is_low_power(sent.computers[0].model) { return false }
+// It leaves the round as it was.
+fn Round.unused_by(edit self, site: Applicant) -> Unused? {
+  sent = @shipment_for(site.rank)
+  if @stock.is_low_power(sent.computers[0].model) { return none }
 
   borrowed = @stock.take_back(sent.computers + sent.monitors)
-  has_one = offers.best_offer(@stock, site, shelf => shelf.is_low_power) is not none
+  classrooms = offers.ranked_offers(@stock, site, shelf => shelf.is_low_power)
+  is_in_the_way = not classrooms.is_empty() and @has_waiting_school_for(@stock)
   _ = @stock.hand_out(borrowed)
-  has_one
+  if classrooms.is_empty() { none } else { Unused { rank: site.rank, classrooms, is_in_the_way } }
+}
+
+// Deals again with each site's first call back. That may have it choose what another school needs,
+// so it's also tried with each of the classrooms that it left. Keeps the first deal that serves a
+// waiting school and costs no school its classroom, and returns false if there's none.
+fn Round.try_each(edit self, stock: Stock, applicants: [Applicant], unused: [Unused]) -> Bool {
+  for site in unused {
+    yields = @yields.filter((rank, _) => rank != site.rank)
+    if @keep_if_better(deal(stock, applicants, yields)) { return true }
+  }
+
+  for site in unused {
+    var yields = copy @yields
+    for classroom in site.classrooms {
+      yields[site.rank] = some(classroom)
+      if @keep_if_better(deal(stock, applicants, yields)) { return true }
+    }
+  }
+
+  false
+}
+
+fn Round.keep_if_better(edit self, take trial: Round) -> Bool {
+  is_better =
+    trial.unserved.size < @unserved.size and @waiting_ranks().has_all(trial.waiting_ranks())
+  if is_better { self = trial }
+  is_better
+}
+
+fn Round.shipment_for(self, rank: Int) -> read Shipment {
+  @shipments.first_where(shipment => shipment.rank == rank)
+    else panic("a site yields only if it's served")
+}
+
+fn Round.has_waiting_school_for(self, stock: Stock) -> Bool {
+  @unserved.any(applicant => offers.best_offer(stock, applicant, _ => true) is not none)
 }
 
 fn Round.waiting_ranks(self) -> Set<Int> { Set.of(@unserved.map(applicant => applicant.rank)) }
 
-// Solar sites have first call on low-power computers, unless their ranks are in `yielding`.
-// Everything else goes by rank alone.
-fn deal(stock: Stock, applicants: [Applicant], yielding: Set<Int>) -> Round {
-  var round = Round { yielding, stock, shipments: [], unserved: copy applicants }
-  round.serve((applicant, shelf) => {
-    shelf.is_low_power and applicant.school.supply is :solar and not yielding.has(applicant.rank)
+// Solar sites have first call on low-power computers, unless they yield. Next come the sites that
+// have gone back for a classroom. Everything else goes by rank alone.
+fn deal(stock: Stock, applicants: [Applicant], yields: Yields) -> Round {
+  var round = Round { yields, stock, shipments: [], unserved: copy applicants }
+  round.serve((left, applicant) => {
+    if applicant.school.supply is :grid or yields.has(applicant.rank) { return none }
+    offers.best_offer(left, applicant, shelf => shelf.is_low_power)
   })
 
-  round.serve((_, _) => true)
+  round.serve((left, applicant) => {
+    some(some(offer)) = yields.get(applicant.rank) else return none
+    if left.holds(offer.computers + offer.monitors) { offer } else { none }
+  })
+
+  round.serve((left, applicant) => offers.best_offer(left, applicant, _ => true))
   round
 }
 
-// Gives each unserved applicant in turn a classroom, if a shelf that's open to it has one.
-fn Round.serve(edit self, is_open: fn(Applicant, Shelf) -> Bool) {
+// Gives each unserved applicant in turn the classroom that's found for it in what's left, if any.
+fn Round.serve(edit self, find: fn(Stock, Applicant) -> Offer?) {
   in_line = replace(edit @unserved, [])
   for applicant in take in_line {
-    if offers.best_offer(@stock, applicant, shelf => is_open(applicant, shelf)) is some(offer) {
+    if find(@stock, applicant) is some(offer) {
       @shipments.push(ship(edit @stock, applicant, offer))
     } else {
       @unserved.push(applicant)

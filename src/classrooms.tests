@@ -205,14 +205,17 @@ test "a site that gets its first call back frees its monitors too" {
   ) == "a: 4 northern-netbook; b: 4 open-tower, 2 open-led, 2 open-lcd; c: 2 open-tower, 2 open-lcd"
 }
 
-test "it doesn't get it back if two schools would gain and a needier one would lose" {
+// With its first call back, a would choose the minis. Then d and e would gain, but b would lose.
+test "it takes just the classroom that it left, if its first call would cost a needier school" {
   north = [solar("a", 500), solar("b", 500, 6), solar("c", 100, 8), school("e", 100, 6)]
   expect outcome(north.map(listed => School { ..listed, region: "North" }) + [solar("d", 500, 2)], [
     batch(4, "mini"),
     batch(3, "laptop"),
     batch(8, "netbook", "northern"),
     batch(4, "led"),
-  ]) == "a: 3 open-laptop; b: 4 open-mini, 4 open-led; c: 5 northern-netbook; d waits; e waits"
+  ])
+    == "a: 3 northern-netbook; b: 4 open-mini, 4 open-led; c: 5 northern-netbook; d: 2 open-laptop; "
+      + "e waits"
 }
 
 const after_three = Policy { overdue_at: 3 }
@@ -327,7 +330,15 @@ fn Round.as_plan(self) -> Plan {
 // What would be shipped and left if just these sites gave up their first call.
 fn plan_if_yielding(request: Request, sites: [Text]) -> Plan {
   (stock, applicants) = set_out(request)
-  deal(stock, applicants, Set.of(sites.map(site => plain.rank_of(request, site)))).as_plan()
+  yields: Yields = Map.of(sites, site => (plain.rank_of(request, site), none))
+  deal(stock, applicants, yields).as_plan()
+}
+
+// The ranks of the sites that took a classroom that was left in stock, in place of choosing in
+// turn.
+pub fn ranks_that_went_back(request: Request) -> List<Int> {
+  (stock, applicants) = set_out(request)
+  best_round(stock, applicants).yields.filter((_, offer) => offer is not none).keys()
 }
 
 fn is_served(plan: Plan, name: Str) -> Bool { plan.shipments.any(sent => sent.school == name) }
@@ -395,7 +406,7 @@ fn check_each_yield(request: Request) {
   expect round.as_plan().shipments == plan.shipments
 
   for sent in plan.shipments.filter(sent => plain.leaves_its_classroom(request, plan, sent)) {
-    trial = deal(stock, applicants, round.yielding.difference(Set.of([sent.rank])))
+    trial = deal(stock, applicants, round.yields.filter((rank, _) => rank != sent.rank))
     expect not serves_more(trial.as_plan(), plan)
   }
 }

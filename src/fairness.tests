@@ -2,7 +2,7 @@
 import random
 import ./classrooms { allocate }
 import ./plain { can_equip, had_first_call, is_saved, items_in, named, rank_of, undoing }
-import ./plan { Item, Plan, Shortfall }
+import ./plan { Item, Plan, Shipment, Shortfall }
 import ./request { Batch, Model, Request, School }
 import ./rounds { Rounds }
 import ./samples
@@ -100,10 +100,16 @@ fn loss_to_others(request: Request, computers: [Item]) -> (Int, Int) {
   (saved, computers.sum(computer => demand_for(request, computer)))
 }
 
+// A site that went back for a classroom keeps it, whatever the others then leave in stock.
+fn chosen_in_turn(request: Request, plan: Plan) -> List<Shipment> {
+  went_back = classrooms.ranks_that_went_back(request)
+  plan.shipments.filter(sent => not went_back.has(sent.rank))
+}
+
 test "a school gets the computers that the fewest others could use" (drawn: Rounds) {
   for request in drawn.requests() {
     plan = allocate(request)
-    for sent in plan.shipments {
+    for sent in chosen_in_turn(request, plan) {
       school = named(request, sent.school)
       choices =
         undoing(plan, other => other == sent).filter(item => plain.may_have(request, school, item))
@@ -145,7 +151,7 @@ fn demand_for_screen(request: Request, screen: Item) -> Int {
 
 fn check_monitors(request: Request) {
   plan = allocate(request)
-  for sent in plan.shipments {
+  for sent in chosen_in_turn(request, plan) {
     loss = loss_to_others(request, sent.computers)
     if sent.monitors.sum(screen => demand_for_screen(request, screen)) <= loss.1 { continue }
 

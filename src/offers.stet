@@ -7,11 +7,26 @@ pub data Offer { computers: List<Pick>, monitors: List<Pick>, watts: Int }
 // Of the classrooms on the considered shelves, chooses the one that others will miss least. That's
 // the one with the fewest saved computers, then the least in demand, and then the hungriest.
 pub fn best_offer(stock: Stock, applicant: Applicant, considers: fn(Shelf) -> Bool) -> Offer? {
-  found = stock.shelves.filter_map(shelf => {
+  offers_on(stock, applicant, considers).min_by(offer => loss_to_others(stock, offer))
+}
+
+// The classroom that each of the considered shelves has, from the best down.
+pub fn ranked_offers(
+  stock: Stock,
+  applicant: Applicant,
+  considers: fn(Shelf) -> Bool,
+) -> List<Offer> {
+  offers_on(stock, applicant, considers).sorted_by(offer => loss_to_others(stock, offer))
+}
+
+fn offers_on(stock: Stock, applicant: Applicant, considers: fn(Shelf) -> Bool) -> List<Offer> {
+  stock.shelves.filter_map(shelf => {
     if considers(shelf) { offer_from(stock, shelf, applicant) } else { none }
   })
+}
 
-  found.min_by(offer => (saved_in(stock, offer), demand_for(stock, offer), -offer.watts))
+fn loss_to_others(stock: Stock, offer: Offer) -> (Int, (Int, Int), Int) {
+  (saved_in(stock, offer), demand_for(stock, offer), -offer.watts)
 }
 
 fn saved_in(stock: Stock, offer: Offer) -> Int {

@@ -155,6 +155,10 @@ pub fn Stock.gather(self, order: [Size], wanted: Units, accepts: fn(Lot) -> Bool
   picks
 }
 
+pub fn Stock.holds(self, picks: [Pick]) -> Bool {
+  picks.all(pick => pick.count <= @lots[pick.lot].serials.size)
+}
+
 pub fn Stock.is_low_power(self, model: Str) -> Bool {
   @shelves.any(shelf => shelf.name == model and shelf.is_low_power)
 }
