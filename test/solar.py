@@ -1,9 +1,9 @@
 #!/usr/bin/env python3
 # Times rounds with solar sites, each of 3,000 schools and about 100,000 machines.
-import json, os, random, resource, subprocess, sys
+import json, math, os, random, resource, subprocess, sys
 
-# Each takes a few seconds at most. This leaves room for a slow machine.
-MOST_SECONDS = 15
+# A round may take this many times as long as with every school on the grid, on any machine.
+MOST_TIMES = 20
 
 
 # Every school is solar, and there are just enough laptops, less those that are missing.
@@ -41,18 +41,54 @@ def mixed(models, seed):
                  "available_watts": rng.randint(300, 5000)} for i in range(3000)]}
 
 
-# The limit is on processor time, which other scripts that run beside this one don't use up.
-def waiting_in(name, request):
-  def limit(): resource.setrlimit(resource.RLIMIT_CPU, (MOST_SECONDS, MOST_SECONDS))
+# Varies what decides how many sites yield, are stranded, or leave a classroom in stock. The stock is
+# a classroom for each school, give or take some. A few schools can only run low-power computers, and
+# a few have classes so large that they may wait beside a surplus.
+def drawn(seed):
+  rng = random.Random(seed)
+  models, donors = rng.choice([4, 20, 100]), rng.choice([1, 30])
+  solar, low_power = rng.choice([.3, .9, 1]), rng.choice([.25, .5, .75])
+  class_sizes, surplus = rng.choice([[60], [60], [40, 60, 80]]), rng.choice([-2, -1, 1, 300])
+  schools = [{"name": f"s{i}", "region": f"r{rng.randrange(3)}", "pupils": 9000 - i,
+              "class_size": rng.choice(class_sizes), "working_computers": 1,
+              "supply": "solar" if rng.random() < solar else "grid", "available_watts": 9000}
+             for i in range(3000)]
+  counts = [school["class_size"] // 20 * 11 for school in (schools * 2)[:3000 + surplus]]
+  for school in rng.sample(schools, 3): school.update(supply="solar", available_watts=700)
+  for school in rng.sample(schools[-30:], rng.choice([0, 1])): school["class_size"] = 300
+  return {
+    "models": {f"m{m}": {"kind": "laptop", "watts": 15 if m < models * low_power else 45}
+               for m in range(models)},
+    "donors": {f"d{d}": [{"regions": [f"r{d % 3}"]}] if d % 4 == 3 else [] for d in range(donors)},
+    "inventory": [{"donor": f"d{rng.randrange(donors)}", "model": f"m{b % models}",
+                   "serials": [f"SN{b}-{j}" for j in range(count)]}
+                  for b, count in enumerate(counts)],
+    "schools": schools}
 
-  run = subprocess.run([os.environ["PROGRAM"], "--json"], input=json.dumps(request), text=True,
+
+# It counts processor time, which the scripts that run beside this one don't use up.
+def plan_for(name, text, most_seconds):
+  def limit(): resource.setrlimit(resource.RLIMIT_CPU, (most_seconds, most_seconds))
+  def used(): return sum(resource.getrusage(resource.RUSAGE_CHILDREN)[:2])
+
+  before = used()
+  run = subprocess.run([os.environ["PROGRAM"], "--json"], input=text, text=True,
                        stdout=subprocess.PIPE, preexec_fn=limit)
-  if run.returncode < 0: sys.exit(f"{name}: no plan within {MOST_SECONDS} s")
+  if run.returncode < 0: sys.exit(f"{name}: no plan within {most_seconds} s")
   if run.returncode > 0: sys.exit(f"{name}: exit code {run.returncode}")
-  return [entry["rank"] for entry in json.loads(run.stdout)["waiting"]]
+  return run.stdout, used() - before
+
+
+def waiting_in(name, request):
+  text = json.dumps(request)
+  _, seconds = plan_for(f"{name}, on the grid", text.replace('"solar"', '"grid"'), 60)
+  plan, _ = plan_for(name, text, math.ceil(MOST_TIMES * seconds))
+  return [entry["rank"] for entry in json.loads(plan)["waiting"]]
 
 
 assert waiting_in("all solar", all_solar(0)) == []
 assert waiting_in("all solar, one laptop short", all_solar(1)) == [3000]
 for models, seed in [(300, 1), (300, 2), (300, 3), (300, 4), (100, 3), (100, 8)]:
   assert len(waiting_in(f"mixed, {models} models, seed {seed}", mixed(models, seed))) < 500
+for seed in range(20):
+  assert len(waiting_in(f"drawn, seed {seed}", drawn(seed))) < 50
