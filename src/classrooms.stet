@@ -35,14 +35,19 @@ pub fn next_request(request: Request) -> Request fails Mistake {
   carry.over(request, plan)
 }
 
-fn draw_up(request: Request) -> Plan {
+// The search for who should yield changes one site at a time, and each change takes a whole deal.
+// Its patience is how many such deals it makes before it changes many sites at once, which is this
+// over the number of schools.
+const turns_of_patience = 50_000
+
+fn draw_up(request: Request, turns: Int = turns_of_patience) -> Plan {
   ranked = ranking.rank(request.policy, request.schools)
   applicants = List.filled_by(ranked.size, at => Applicant.new(request, ranked[at], at + 1))
   var stock = Stock.new(request)
   stock.save_for_solar(applicants)
   stock.arrange_by(offers.count_demand(stock, applicants))
 
-  var round = best_round(stock, applicants)
+  var round = best_round(stock, applicants, turns)
   var shipments = round.shipments.sorted_by(shipment => shipment.rank)
   for edit shipment in shipments {
     add_extras(edit round.stock, applicants[shipment.rank - 1], edit shipment)
@@ -65,7 +70,7 @@ data Round { yields: Yields, stock: Stock, shipments: List<Shipment>, unserved: 
 // A solar site with power to spare can take the only computers that a weaker site could run. So if
 // a site is left waiting, this also tries sending ordinary computers to the sites that can run
 // them, and keeps whichever round serves the highest-ranked site that the other doesn't.
-fn best_round(stock: Stock, applicants: [Applicant]) -> Round {
+fn best_round(stock: Stock, applicants: [Applicant], turns: Int = turns_of_patience) -> Round {
   sites = applicants.filter(applicant => applicant.school.supply is :solar)
   usual = deal(stock, applicants, Map())
   if usual.serves(sites).all(is_served => is_served) { return usual }
@@ -75,19 +80,33 @@ fn best_round(stock: Stock, applicants: [Applicant]) -> Round {
   )
   if strong.is_empty() { return usual }
 
+  patience = turns / applicants.size
   yields: Yields = Map.of(strong, site => (site.rank, none))
-  var other = deal_stranding_none(stock, applicants, yields)
-  other.undo_needless_yields(stock, applicants)
+  var other = deal_stranding_none(stock, applicants, yields, patience)
+  other.undo_needless_yields(stock, applicants, patience)
   if other.serves(sites) > usual.serves(sites) { other } else { usual }
 }
 
 // A site gives up its first call only if it's served without it.
-fn deal_stranding_none(stock: Stock, applicants: [Applicant], take yields: Yields) -> Round {
+fn deal_stranding_none(
+  stock: Stock,
+  applicants: [Applicant],
+  take yields: Yields,
+  patience: Int,
+) -> Round {
+  var deals = 0
   loop {
     round = deal(stock, applicants, yields)
     waiting = round.waiting_ranks()
     if not yields.any((rank, _) => waiting.has(rank)) { return round }
     yields.retain((rank, _) => not waiting.has(rank))
+
+    // A stranded site's first call can strand a site that had low-power computers without one, and
+    // so on up the list. Giving all of those theirs back goes straight to the end of that.
+    deals += 1
+    if deals > patience {
+      yields.retain((rank, _) => not round.sends_low_power_to(rank))
+    }
   }
 }
 
@@ -100,7 +119,7 @@ data Unused {
 
 // Goes on until no school waits because a site left a low-power classroom in stock. Each change
 // leaves other machines unused, so the sites are looked at afresh each time.
-fn Round.undo_needless_yields(edit self, stock: Stock, applicants: [Applicant]) {
+fn Round.undo_needless_yields(edit self, stock: Stock, applicants: [Applicant], patience: Int) {
   while @has_waiting_school_for(stock) {
     var unused = @yields.keys().filter_map(rank => @unused_by(applicants[rank - 1]))
     unused.sort_by(site => (not site.is_in_the_way, site.rank))
@@ -108,15 +127,15 @@ fn Round.undo_needless_yields(edit self, stock: Stock, applicants: [Applicant]) 
 
     site = unused.first_where(listed => listed.is_in_the_way) else return
     @yields[site.rank] = some(site.classrooms[0])
-    self = deal_stranding_none(stock, applicants, @yields)
+    self = deal_stranding_none(stock, applicants, @yields, patience)
   }
 }
 
 // It leaves the round as it was.
 fn Round.unused_by(edit self, site: Applicant) -> Unused? {
-  sent = @shipment_for(site.rank)
-  if @stock.is_low_power(sent.computers[0].model) { return none }
+  if @sends_low_power_to(site.rank) { return none }
 
+  sent = @shipment_for(site.rank)
   borrowed = @stock.take_back(sent.computers + sent.monitors)
   classrooms = offers.ranked_offers(@stock, site, shelf => shelf.is_low_power)
   is_in_the_way = not classrooms.is_empty() and @has_waiting_school_for(@stock)
@@ -154,6 +173,10 @@ fn Round.keep_if_better(edit self, take trial: Round) -> Bool {
 fn Round.shipment_for(self, rank: Int) -> read Shipment {
   @shipments.first_where(shipment => shipment.rank == rank)
     else panic("a site yields only if it's served")
+}
+
+fn Round.sends_low_power_to(self, rank: Int) -> Bool {
+  @stock.is_low_power(@shipment_for(rank).computers[0].model)
 }
 
 fn Round.has_waiting_school_for(self, stock: Stock) -> Bool {

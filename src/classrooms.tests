@@ -354,12 +354,16 @@ fn is_better(plan: Plan, other: Plan, sites: [Text]) -> Bool {
     and is_served(plan, neediest)
 }
 
-// Returns true if some site gave up its first call.
-fn check_yielding(request: Request) -> Bool {
-  sites = request.schools
+fn sites_by_rank(request: Request) -> List<Text> {
+  request.schools
     .filter(listed => listed.supply is :solar)
     .map(site => "{site.name}")
     .sorted_by(site => plain.rank_of(request, site))
+}
+
+// Returns true if some site gave up its first call.
+fn check_yielding(request: Request) -> Bool {
+  sites = sites_by_rank(request)
   ordinary = plain.items_in(request.inventory).filter(item => not plain.is_low_power(request, item))
   strong = sites.filter(site => plain.can_equip(request, plain.named(request, site), ordinary))
 
@@ -425,4 +429,31 @@ test "the same holds where sites compete, and several could yield" {
 test "the same holds where there's just enough for everyone" {
   var rng = random.new(4)
   for _ in 0..3000 { check_each_yield(rounds.tight_request(edit rng)) }
+}
+
+// A large round runs out of patience. With little or none, small rounds take the same shortcuts.
+fn check_shortcuts(request: Request, turns: Int) {
+  plan = draw_up(request, turns)
+  expect plan.waiting.all(entry => {
+    not plain.missed_its_turn(request, plan, entry.school)
+      and not plain.could_call_first(request, plan, entry.school)
+  })
+
+  usual = plan_if_yielding(request, [])
+  expect plan.shipments == usual.shipments or is_better(plan, usual, sites_by_rank(request))
+}
+
+test "a search that runs out of patience keeps the solar rules" {
+  var rng = random.new(6)
+  for n in 0..1500 {
+    check_shortcuts(rounds.tight_request(edit rng), 8 * (n % 3))
+    check_shortcuts(rounds.contested_request(edit rng, 7), 8 * (n % 3))
+  }
+}
+
+test "patient or not, a site yields for a weak one, though others below it are stranded" {
+  strong = ["a", "b", "c", "e", "f"].map(name => solar(name, 500))
+  request = request_for(strong + [solar("d")], [batch(9, "netbook"), batch(6, "laptop")])
+  expect not is_served(plan_if_yielding(request, []), "d")
+  expect draw_up(request, each(0, turns_of_patience)).waiting.map(entry => entry.school) == ["f"]
 }
