@@ -120,14 +120,48 @@ data Unused {
 // Goes on until no school waits because a site left a low-power classroom in stock. Each change
 // leaves other machines unused, so the sites are looked at afresh each time.
 fn Round.undo_needless_yields(edit self, stock: Stock, applicants: [Applicant], patience: Int) {
+  var trials_left = patience
   while @has_waiting_school_for(stock) {
     var unused = @yields.keys().filter_map(rank => @unused_by(applicants[rank - 1]))
     unused.sort_by(site => (not site.is_in_the_way, site.rank))
-    if @try_each(stock, applicants, unused) { continue }
+    trials = unused.sum(site => 1 + site.classrooms.size)
+    if trials > trials_left {
+      // With none of those classrooms left in stock, there's nothing to try.
+      @send_all_back(unused.map(site => applicants[site.rank - 1]))
+    } else {
+      trials_left -= trials
+      if @try_each(stock, applicants, unused) { continue }
+      site = unused.first_where(listed => listed.is_in_the_way) else return
+      @yields[site.rank] = some(site.classrooms[0])
+    }
 
-    site = unused.first_where(listed => listed.is_in_the_way) else return
-    @yields[site.rank] = some(site.classrooms[0])
     self = deal_stranding_none(stock, applicants, @yields, patience)
+  }
+}
+
+// Has each of the sites in turn go back for a low-power classroom, while the stock lasts. This sets
+// the yields for the next deal, and uses up this round's stock in working them out.
+fn Round.send_all_back(edit self, sites: [Applicant]) {
+  // Those that have one keep it. They'd only swap it for what's freed, and leave it unused in turn.
+  for rank in @yields.keys() {
+    if not @sends_low_power_to(rank) { continue }
+    sent = @shipment_for(rank)
+    @yields[rank] = some(Offer {
+      computers: @stock.picks_for(sent.computers),
+      monitors: @stock.picks_for(sent.monitors),
+      watts: sent.watts,
+    })
+  }
+
+  for site in sites {
+    sent = @shipment_for(site.rank)
+    borrowed = @stock.take_back(sent.computers + sent.monitors)
+    if offers.best_offer(@stock, site, shelf => shelf.is_low_power) is some(offer) {
+      _ = @stock.hand_out(offer.computers + offer.monitors)
+      @yields[site.rank] = some(offer)
+    } else {
+      _ = @stock.hand_out(borrowed)
+    }
   }
 }
 

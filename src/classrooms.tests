@@ -403,10 +403,12 @@ fn serves_more(plan: Plan, other: Plan) -> Bool {
 }
 
 // Deals again with each such site's first call back, whoever might then gain, and by way of whom.
-fn check_each_yield(request: Request) {
-  plan = allocate(request)
+fn check_each_yield(request: Request, turns: Int = turns_of_patience) {
+  plan = draw_up(request, turns)
+  expect audit.passes(request, plan)
+
   (stock, applicants) = set_out(request)
-  round = best_round(stock, applicants)
+  round = best_round(stock, applicants, turns)
   expect round.as_plan().shipments == plan.shipments
 
   for sent in plan.shipments.filter(sent => plain.leaves_its_classroom(request, plan, sent)) {
@@ -433,14 +435,19 @@ test "the same holds where there's just enough for everyone" {
 
 // A large round runs out of patience. With little or none, small rounds take the same shortcuts.
 fn check_shortcuts(request: Request, turns: Int) {
-  plan = draw_up(request, turns)
-  expect plan.waiting.all(entry => {
-    not plain.missed_its_turn(request, plan, entry.school)
-      and not plain.could_call_first(request, plan, entry.school)
-  })
+  check_each_yield(request, turns)
 
+  plan = draw_up(request, turns)
   usual = plan_if_yielding(request, [])
   expect plan.shipments == usual.shipments or is_better(plan, usual, sites_by_rank(request))
+
+  // Unless it has tried each site, it leaves no such classroom while anyone might yet be served.
+  everything = plain.items_in(request.inventory)
+  expect turns > 0
+    or not plan.shipments.any(sent => plain.leaves_its_classroom(request, plan, sent))
+    or not plan.waiting.any(entry => {
+      plain.can_equip(request, plain.named(request, entry.school), everything)
+    })
 }
 
 test "a search that runs out of patience keeps the solar rules" {
@@ -456,4 +463,13 @@ test "patient or not, a site yields for a weak one, though others below it are s
   request = request_for(strong + [solar("d")], [batch(9, "netbook"), batch(6, "laptop")])
   expect not is_served(plan_if_yielding(request, []), "d")
   expect draw_up(request, each(0, turns_of_patience)).waiting.map(entry => entry.school) == ["f"]
+}
+
+test "patient or not, the one low-power classroom goes to the site that's in a school's way" {
+  north = School { ..solar("a", 500), region: "North" }
+  request = request_for(
+    [north, solar("b", 500), solar("c"), school("d", class_size: 6)],
+    [batch(6, "netbook"), batch(3, "laptop", "northern"), batch(4, "laptop")],
+  )
+  expect draw_up(request, each(0, turns_of_patience)).waiting.is_empty()
 }

@@ -188,15 +188,17 @@ pub fn Stock.hand_out(edit self, picks: [Pick]) -> List<Item> {
 
 // Puts back items that were handed out, and returns the picks that would hand them out again.
 pub fn Stock.take_back(edit self, items: [Item]) -> List<Pick> {
-  var picks = List<Pick>()
-  for run in items.chunks_by(item => (item.model[..], item.donor[..])) {
-    key = (run[0].model[..], run[0].donor[..])
-    at = @lots.partition_point(lot => (lot.model[..], lot.donor[..]) < key)
-    for item in reverse run { @lots[at].serials.push(item.serial) }
-    picks.push(Pick { lot: at, count: run.size })
-  }
+  for item in reverse items { @lots[@lot_of(item)].serials.push(item.serial) }
+  @picks_for(items)
+}
 
-  picks
+pub fn Stock.picks_for(self, items: [Item]) -> List<Pick> {
+  runs = items.chunks_by(item => (item.model[..], item.donor[..]))
+  runs.map(run => Pick { lot: @lot_of(run[0]), count: run.size })
+}
+
+fn Stock.lot_of(self, item: Item) -> Size {
+  @lots.partition_point(lot => (lot.model[..], lot.donor[..]) < (item.model[..], item.donor[..]))
 }
 
 pub fn Stock.remaining(self) -> List<Batch> {
