@@ -7,7 +7,21 @@ pub data Offer { computers: List<Pick>, monitors: List<Pick>, watts: Int }
 // Of the classrooms on the considered shelves, chooses the one that others will miss least. That's
 // the one with the fewest saved computers, then the least in demand, and then the hungriest.
 pub fn best_offer(stock: Stock, applicant: Applicant, considers: fn(Shelf) -> Bool) -> Offer? {
-  offers_on(stock, applicant, considers).min_by(offer => loss_to_others(stock, offer))
+  var best: Offer? = none, least: Loss? = none
+  for shelf in stock.shelves {
+    if not considers(shelf) { continue }
+    computers = computers_from(stock, shelf, applicant) else continue
+
+    // Looking for monitors takes the longest, and they can't make up for the computers.
+    if least is some(known) and loss_of_computers(stock, computers) > known.0 { continue }
+    offer = complete(stock, shelf, applicant, computers) else continue
+    loss = loss_to_others(stock, offer)
+    if least is some(known) and loss >= known { continue }
+    best = offer
+    least = loss
+  }
+
+  best
 }
 
 // The classroom that each of the considered shelves has, from the best down.
@@ -16,27 +30,24 @@ pub fn ranked_offers(
   applicant: Applicant,
   considers: fn(Shelf) -> Bool,
 ) -> List<Offer> {
-  offers_on(stock, applicant, considers).sorted_by(offer => loss_to_others(stock, offer))
-}
-
-fn offers_on(stock: Stock, applicant: Applicant, considers: fn(Shelf) -> Bool) -> List<Offer> {
-  stock.shelves.filter_map(shelf => {
+  found = stock.shelves.filter_map(shelf => {
     if considers(shelf) { offer_from(stock, shelf, applicant) } else { none }
   })
+
+  found.sorted_by(offer => loss_to_others(stock, offer))
 }
 
-fn loss_to_others(stock: Stock, offer: Offer) -> (Int, (Int, Int), Int) {
-  (saved_in(stock, offer), demand_for(stock, offer), -offer.watts)
-}
-
-fn saved_in(stock: Stock, offer: Offer) -> Int {
-  offer.computers.sum(pick => if stock.lots[pick.lot].is_saved { pick.count } else { 0 })
-}
+type Loss = ((Int, Int), Int, Int)
 
 // Computers count first. Monitors count against a set where they're in more demand than those.
-fn demand_for(stock: Stock, offer: Offer) -> (Int, Int) {
-  for_computers = stock.demand_for(offer.computers)
-  (for_computers, max(for_computers, stock.demand_for(offer.monitors)))
+fn loss_to_others(stock: Stock, offer: Offer) -> Loss {
+  (saved, demand) = loss_of_computers(stock, offer.computers)
+  ((saved, demand), max(demand, stock.demand_for(offer.monitors)), -offer.watts)
+}
+
+fn loss_of_computers(stock: Stock, computers: [Pick]) -> (Int, Int) {
+  saved = computers.sum(pick => if stock.lots[pick.lot].is_saved { pick.count } else { 0 })
+  (saved, stock.demand_for(computers))
 }
 
 // Counts, for each lot, the applicants who could use it if they were first in line.
@@ -65,13 +76,27 @@ pub fn count_demand(stock: Stock, applicants: [Applicant]) -> List<Int> {
 
 // Returns none only if no classroom of this model can be made for the school.
 fn offer_from(stock: Stock, shelf: Shelf, applicant: Applicant) -> Offer? {
+  complete(stock, shelf, applicant, try computers_from(stock, shelf, applicant))
+}
+
+fn computers_from(stock: Stock, shelf: Shelf, applicant: Applicant) -> List<Pick>? {
+  wanted = applicant.needs.computers()
+  if wanted * shelf.model.watts > applicant.school.available_watts { return none }
+
+  computers = stock.gather(shelf.computers, wanted, lot => applicant.may_have(lot))
+  if units_in(computers) == wanted { computers } else { none }
+}
+
+// Adds monitors to a classroom's computers, if they need them.
+fn complete(
+  stock: Stock,
+  shelf: Shelf,
+  applicant: Applicant,
+  take computers: List<Pick>,
+) -> Offer? {
   wanted = applicant.needs.computers()
   limit = applicant.school.available_watts
   computer_watts = wanted * shelf.model.watts
-  if computer_watts > limit { return none }
-
-  computers = stock.gather(shelf.computers, wanted, lot => applicant.may_have(lot))
-  if units_in(computers) < wanted { return none }
   if shelf.model.kind is :laptop {
     return Offer { computers, monitors: [], watts: computer_watts }
   }
