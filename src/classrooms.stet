@@ -120,14 +120,15 @@ data Unused {
 // Goes on until no school waits because a site left a low-power classroom in stock. Each change
 // leaves other machines unused, so the sites are looked at afresh each time.
 fn Round.undo_needless_yields(edit self, stock: Stock, applicants: [Applicant], patience: Int) {
-  var trials_left = patience
+  var trials_left = patience, sweeps = 0
   while @has_waiting_school_for(stock) {
     var unused = @yields.keys().filter_map(rank => @unused_by(applicants[rank - 1]))
     unused.sort_by(site => (not site.is_in_the_way, site.rank))
     trials = unused.sum(site => 1 + site.classrooms.size)
     if trials > trials_left {
-      // With none of those classrooms left in stock, there's nothing to try.
-      @send_all_back(unused.map(site => applicants[site.rank - 1]))
+      // Once all those classrooms are taken, there's nothing left to try.
+      sweeps += 1
+      @send_all_back(applicants, unused, looks_ahead: sweeps > patience)
     } else {
       trials_left -= trials
       if @try_each(stock, applicants, unused) { continue }
@@ -141,7 +142,7 @@ fn Round.undo_needless_yields(edit self, stock: Stock, applicants: [Applicant], 
 
 // Has each of the sites in turn go back for a low-power classroom, while the stock lasts. This sets
 // the yields for the next deal, and uses up this round's stock in working them out.
-fn Round.send_all_back(edit self, sites: [Applicant]) {
+fn Round.send_all_back(edit self, applicants: [Applicant], unused: [Unused], looks_ahead: Bool) {
   // Those that have one keep it. They'd only swap it for what's freed, and leave it unused in turn.
   for rank in @yields.keys() {
     if not @sends_low_power_to(rank) { continue }
@@ -153,16 +154,33 @@ fn Round.send_all_back(edit self, sites: [Applicant]) {
     })
   }
 
-  for site in sites {
-    sent = @shipment_for(site.rank)
-    borrowed = @stock.take_back(sent.computers + sent.monitors)
-    if offers.best_offer(@stock, site, shelf => shelf.is_low_power) is some(offer) {
-      _ = @stock.hand_out(offer.computers + offer.monitors)
-      @yields[site.rank] = some(offer)
-    } else {
-      _ = @stock.hand_out(borrowed)
+  // What a site frees can spare a grid school its last resort, which leaves that for the next site,
+  // and so on. Looking ahead saves a deal for each. It only guesses what the school will choose,
+  // and a wrong guess can cost it its classroom, so it's kept for searches that drag on.
+  var on_last_resort = List<Int>()
+  for sent in reverse @shipments {
+    is_grid = applicants[sent.rank - 1].school.supply is :grid
+    if is_grid and @stock.is_low_power(sent.computers[0].model) { on_last_resort.push(sent.rank) }
+  }
+
+  for site in unused {
+    offer = @exchange(applicants[site.rank - 1], shelf => shelf.is_low_power) else continue
+    @yields[site.rank] = some(offer)
+    while looks_ahead and on_last_resort.pop() is some(rank) {
+      if @exchange(applicants[rank - 1], shelf => not shelf.is_low_power) is not none { break }
     }
   }
+}
+
+// Puts the school's machines back in stock, if it can then take out a considered classroom.
+fn Round.exchange(edit self, applicant: Applicant, considers: fn(Shelf) -> Bool) -> Offer? {
+  sent = @shipment_for(applicant.rank)
+  borrowed = @stock.take_back(sent.computers + sent.monitors)
+  found = offers.best_offer(@stock, applicant, considers)
+  _ = @stock.hand_out(
+    if found is some(offer) { offer.computers + offer.monitors } else { borrowed }
+  )
+  found
 }
 
 // It leaves the round as it was.

@@ -41,6 +41,22 @@ def mixed(models, seed):
                  "available_watts": rng.randint(300, 5000)} for i in range(3000)]}
 
 
+# One low-power classroom is left over. Each site that takes it frees laptops for a grid school, which
+# then leaves its own low-power classroom in stock.
+def one_left_over():
+  def school(i, class_size, supply, watts):
+    return {"name": f"s{i}", "region": "r", "pupils": 9000 - i, "class_size": class_size,
+            "working_computers": 1, "supply": supply, "available_watts": watts}
+
+  return {
+    "models": {f"m{m}": {"kind": "laptop", "watts": 15 if m < 50 else 45} for m in range(100)},
+    "donors": {"d": []},
+    "inventory": [{"donor": "d", "model": f"m{b % 100}", "serials": [f"SN{b}-{j}" for j in range(33)]}
+                  for b in range(3000)],
+    "schools": [school(i, 60, "solar" if i < 1510 else "grid", 9000) for i in range(2998)]
+               + [school(2998, 60, "solar", 600), school(2999, 300, "grid", 9000)]}
+
+
 # Varies what decides how many sites yield, are stranded, or leave a classroom in stock. The stock is
 # a classroom for each school, give or take some. A few schools can only run low-power computers, and
 # a few have classes so large that they may wait beside a surplus.
@@ -88,6 +104,7 @@ def waiting_in(name, request):
 
 assert waiting_in("all solar", all_solar(0)) == []
 assert waiting_in("all solar, one laptop short", all_solar(1)) == [3000]
+assert waiting_in("one classroom left over", one_left_over()) == [3000]
 for models, seed in [(300, 1), (300, 2), (300, 3), (300, 4), (100, 3), (100, 8)]:
   assert len(waiting_in(f"mixed, {models} models, seed {seed}", mixed(models, seed))) < 500
 for seed in range(20):
