@@ -1,10 +1,7 @@
 # Notes
 
 ## Open questions
-- Should a grid school get low-power computers as extras when no solar site on the list may have
-  them? Today it does: "saved for solar sites" means the same for extras as for classrooms.
-- Should extras count against the power limit, though they may sit in a cupboard? Today they do, like
-  other spares, because of rule 5. So a remote site with a weak supply may get none.
+None.
 
 ## Rules that must always hold
 1. No machine is promised twice: each serial number goes to at most one school, and is one that we have.
@@ -61,12 +58,17 @@ Over any run of rounds joined by `--next`, with new gifts added between them:
   otherwise saved.
 - A solar site that can run ordinary computers gives up its first call only if it's served anyway,
   and only in a round where yielding gets another solar site served. The sites that can yield start
-  by doing so together.
+  by doing so together. In a round of hundreds of schools where one site after another is stranded,
+  those that got low-power computers anyway all get their first call back too.
 - A site whose low-power classroom would then stay in stock gets its first call back, or else goes
   back for just that classroom, if either gets a waiting school served and costs no school its own.
   The others choose again, so the school that gains needn't get the site's computers.
 - It also goes back for it if a waiting school could use what the site was sent. What it frees then
   goes by rank, so a school may lose its classroom when the others choose again.
+- Where there are too many such sites to try, which takes a round of some dozens of schools at least,
+  they all go back, for as long as the stock lasts. Those whose computers a waiting school could use
+  go first, and then it's by rank. That too may cost a school its classroom.
+- No site goes back if the whole stock has no classroom for any waiting school.
 - A site that goes back for a classroom has it after the first calls, and before anyone else. It
   keeps it even if one that's in less demand is then left in stock.
 - A site never yields for a grid school. So a grid school of higher rank with a weak supply can wait,
@@ -81,7 +83,9 @@ Over any run of rounds joined by `--next`, with new gifts added between them:
   conditions, and to the power that the classroom leaves. A classroom's monitors aren't swapped for
   thriftier ones to make room.
 - A grid school never gets, as an extra, a low-power computer that a solar site on the list may have.
-  That holds even if the site has been served, or couldn't use it.
+  That holds even if the site has been served, or couldn't use it. It may get any other.
+- Extras count against the power limit, even if they'll sit in a cupboard. So a remote site with a
+  weak supply may get none.
 - A school takes the extras that the fewest schools could use for a classroom, but takes the lightest
   monitors if that gets it more. It doesn't look ahead to the extras that others ask for.
 - Extras come last among a shipment's computers and monitors, and count in its spares and its watts.

@@ -44,6 +44,9 @@ computers that a solar site on the list may have. They count in the shipment's f
 waiting school gets none, and what it lacks is measured once the extras have gone. `--next` keeps the
 field, so take it out if the school shouldn't get extras with its next classroom too.
 
+**Extras can keep even an overdue school waiting.** They never cost it a classroom in the same round,
+but they use up leftovers that would have added up to one by a later round.
+
 ### Repeats
 
 A serial number can be there only once, in the inventory and `delivered` together, and so can a
@@ -100,6 +103,9 @@ has only 40 W left. Had you typed `c1` for `C5`, you'd have been told that
 | Hilltop | 0, 2000, 0 | 4, 1425, 0 | 8, 1200, 0 |
 | Lakeside | 3, 100, 0 | 6, 40, 0 | 6, 40, 1 |
 | Market Road | 2, 150, 2 | 2, 150, 3 | 5, 90, 0 |
+
+**A school goes on getting classrooms until you take it off the list,** however many computers it
+has, while its power lasts. A solar site keeps its first call too, even against an overdue school.
 
 `--next` supposes that the plan was shipped in full, and stayed there. If not, correct the newest
 request by hand. The record never changes a school's figures, so correct those too.
@@ -205,6 +211,7 @@ varied models, policies, conditions and class sizes, against [a plain version](s
   other school's cost, even by way of other schools. These tests share the library's code for dealing
   out the stock.
 - Nor does a site leave it in stock if a waiting school could use what the site was sent.
+- The shortcuts that large rounds take keep the promises, and leave no such classroom untried.
 - A grid school gets what's saved for solar sites only as a last resort.
 - Solar rules aside, a school gets the computers that the fewest other schools could use, compared
   with what stays in stock. Between sets that tie, it avoids monitors that are in more demand than
@@ -220,12 +227,14 @@ varied models, policies, conditions and class sizes, against [a plain version](s
 The choice among monitors and among extras, the preference for sets that draw more power, and the
 wording of mistakes are tested by examples.
 
-A round of 3,000 schools and 100,000 machines, in batches of 20, takes about half a second, or up to
-two if every school is solar. The time grows with the schools times the pairs of model and donor, so
-the same machines from 20,000 donors take about ten seconds. A million delivered serial numbers add
-half a second, or about a second and 800 MB with `--next` if each has an entry of its own. But some
-rounds of that size with solar sites take over a minute, which is a bug listed in
-[REVIEWS.md](REVIEWS.md).
+A round of 3,000 schools and 100,000 machines, in batches of 20, takes about half a second. Where
+solar sites yield, it takes one to three seconds, and the slowest of some 250 such rounds took five.
+[A script](test/solar.py), which needs Python 3, times them. The time grows with the schools times the
+pairs of model and donor, so the same machines from 20,000 donors take about ten seconds, and 30,000
+schools with a million machines about twenty. A million delivered serial numbers add half a second, or
+about a second and 800 MB with `--next` if each has an entry of its own.
 
 Schools are served one at a time, each with what the others will miss least. That doesn't always
-serve as many as the best possible split would. [NOTES.md](NOTES.md) has the finer rules.
+serve as many as the best possible split would. In a large round, solar sites may
+take their unused low-power classrooms together, in place of being tried one by one, and that can
+serve a few schools more or fewer. [NOTES.md](NOTES.md) has the finer rules.

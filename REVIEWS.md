@@ -1,5 +1,8 @@
 # Reviews
 
+The bugs below have since been fixed, and so have points 5 and 9. The owner has settled the other
+points as built.
+
 ## 2027-01-09, after extra spares
 
 **Tried,** through the built program:
