@@ -228,13 +228,14 @@ The choice among monitors and among extras, the preference for sets that draw mo
 wording of mistakes are tested by examples.
 
 A round of 3,000 schools and 100,000 machines, in batches of 20, takes about half a second. Where
-solar sites yield, it takes one to three seconds, and the slowest of some 250 such rounds took five.
-[A script](test/solar.py), which needs Python 3, times them. The time grows with the schools times the
-pairs of model and donor, so the same machines from 20,000 donors take about ten seconds, and 30,000
-schools with a million machines about twenty. A million delivered serial numbers add half a second, or
-about a second and 800 MB with `--next` if each has an entry of its own.
+solar sites yield, it usually takes up to three seconds, and the slowest of some 250 rounds that
+were tried took five. [A script](test/solar.py), which needs Python 3, times some of them. The time
+grows with the schools times the pairs of model and donor, so the same machines from 20,000 donors
+take about ten seconds, and 30,000 schools with a million machines about twenty. A million delivered
+serial numbers add half a second, or about a second and 800 MB with `--next` if each has an entry of
+its own.
 
 Schools are served one at a time, each with what the others will miss least. That doesn't always
-serve as many as the best possible split would. In a large round, solar sites may
-take their unused low-power classrooms together, in place of being tried one by one, and that can
-serve a few schools more or fewer. [NOTES.md](NOTES.md) has the finer rules.
+serve as many as the best possible split would. In a large round, solar sites may take their unused
+low-power classrooms together, in place of being tried one by one, and that can serve a few schools
+more or fewer. [NOTES.md](NOTES.md) has the finer rules.
