@@ -312,33 +312,16 @@ test "a grid school's extras are never what a solar site on the list may have" {
   expect outcome([north], inventory) == "a: 4 northern-netbook, 7 open-netbook"
 }
 
-fn set_out(request: Request) -> (Stock, List<Applicant>) {
-  applicants = request.schools
-    .map(listed => Applicant.new(request, listed, plain.rank_of(request, listed.name)))
-    .sorted_by(applicant => applicant.rank)
-  var stock = Stock.new(request)
-  stock.save_for_solar(applicants)
-  stock.arrange_by(offers.count_demand(stock, applicants))
-  (stock, applicants)
-}
-
-fn Round.as_plan(self) -> Plan {
-  shipments = @shipments.sorted_by(sent => sent.rank)
-  Plan { shipments, waiting: [], unshipped: @stock.remaining() }
-}
-
 // What would be shipped and left if just these sites gave up their first call.
 fn plan_if_yielding(request: Request, sites: [Text]) -> Plan {
-  (stock, applicants) = set_out(request)
-  yields: Yields = Map.of(sites, site => (plain.rank_of(request, site), none))
-  deal(stock, applicants, yields).as_plan()
+  setup = Setup.new(request)
+  plan_from(setup, setup.deal(Map.of(sites, site => (plain.rank_of(request, site), none))))
 }
 
 // The ranks of the sites that took a classroom that was left in stock, in place of choosing in
 // turn.
 pub fn ranks_that_went_back(request: Request) -> List<Int> {
-  (stock, applicants) = set_out(request)
-  best_round(stock, applicants).yields.filter((_, offer) => offer is not none).keys()
+  yielding.best_deal(Setup.new(request)).yields.filter((_, offer) => offer is not none).keys()
 }
 
 fn is_served(plan: Plan, name: Str) -> Bool { plan.shipments.any(sent => sent.school == name) }
@@ -403,17 +386,17 @@ fn serves_more(plan: Plan, other: Plan) -> Bool {
 }
 
 // Deals again with each such site's first call back, whoever might then gain, and by way of whom.
-fn check_each_yield(request: Request, turns: Int = turns_of_patience) {
+fn check_each_yield(request: Request, turns: Int = yielding.turns_of_patience) {
   plan = draw_up(request, turns)
   expect audit.passes(request, plan)
 
-  (stock, applicants) = set_out(request)
-  round = best_round(stock, applicants, turns)
-  expect round.as_plan().shipments == plan.shipments
+  setup = Setup.new(request)
+  deal = yielding.best_deal(setup, turns)
+  expect plan_from(setup, deal) == plan
 
   for sent in plan.shipments.filter(sent => plain.leaves_its_classroom(request, plan, sent)) {
-    trial = deal(stock, applicants, round.yields.filter((rank, _) => rank != sent.rank))
-    expect not serves_more(trial.as_plan(), plan)
+    trial = setup.deal(deal.yields.filter((rank, _) => rank != sent.rank))
+    expect not serves_more(plan_from(setup, trial), plan)
   }
 }
 
@@ -462,7 +445,8 @@ test "patient or not, a site yields for a weak one, though others below it are s
   strong = ["a", "b", "c", "e", "f"].map(name => solar(name, 500))
   request = request_for(strong + [solar("d")], [batch(9, "netbook"), batch(6, "laptop")])
   expect not is_served(plan_if_yielding(request, []), "d")
-  expect draw_up(request, each(0, turns_of_patience)).waiting.map(entry => entry.school) == ["f"]
+  expect draw_up(request, each(0, yielding.turns_of_patience)).waiting.map(entry => entry.school)
+    == ["f"]
 }
 
 test "patient or not, the one low-power classroom goes to the site that's in a school's way" {
@@ -471,5 +455,5 @@ test "patient or not, the one low-power classroom goes to the site that's in a s
     [north, solar("b", 500), solar("c"), school("d", class_size: 6)],
     [batch(6, "netbook"), batch(3, "laptop", "northern"), batch(4, "laptop")],
   )
-  expect draw_up(request, each(0, turns_of_patience)).waiting.is_empty()
+  expect draw_up(request, each(0, yielding.turns_of_patience)).waiting.is_empty()
 }

@@ -1,0 +1,168 @@
+// Searches for the solar sites that should yield, which is to give up their first call on low-power
+// computers so that another site can be served.
+import ./deals { Deal, Setup, Yields }
+import ./offers { Offer }
+import ./stock { Applicant, Shelf }
+
+// The search for who should yield changes one site at a time, and each change takes a whole deal.
+// Its patience is how many such deals it makes before it changes many sites at once, which is this
+// over the number of schools.
+pub const turns_of_patience = 50_000
+
+// A solar site with power to spare can take the only computers that a weaker site could run. So if
+// a site is left waiting, this also tries sending ordinary computers to the sites that can run
+// them, and keeps whichever deal serves the highest-ranked site that the other doesn't.
+pub fn best_deal(setup: Setup, turns: Int = turns_of_patience) -> Deal {
+  sites = setup.applicants.filter(applicant => applicant.school.supply is :solar)
+  usual = setup.deal(Map())
+  if usual.serves(sites).all(is_served => is_served) { return usual }
+
+  strong = sites.filter(
+    site => offers.best_offer(setup.stock, site, shelf => not shelf.is_low_power) is not none
+  )
+  if strong.is_empty() { return usual }
+
+  patience = turns / setup.applicants.size
+  yields: Yields = Map.of(strong, site => (site.rank, none))
+  other = undo_needless_yields(setup, deal_stranding_none(setup, yields, patience), patience)
+  if other.serves(sites) > usual.serves(sites) { other } else { usual }
+}
+
+// A site gives up its first call only if it's served without it.
+fn deal_stranding_none(setup: Setup, take yields: Yields, patience: Int) -> Deal {
+  var deals_made = 0
+  loop {
+    deal = setup.deal(yields)
+    waiting = deal.waiting_ranks()
+    if not yields.any((rank, _) => waiting.has(rank)) { return deal }
+    yields.retain((rank, _) => not waiting.has(rank))
+
+    // A stranded site's first call can strand a site that had low-power computers without one, and
+    // so on up the list. Giving all of those theirs back goes straight to the end of that.
+    deals_made += 1
+    if deals_made > patience {
+      yields.retain((rank, _) => not deal.sends_low_power_to(rank))
+    }
+  }
+}
+
+// A site that was sent ordinary computers, though it could have had low-power ones from the stock.
+data Unused {
+  rank: Int,
+  classrooms: List<Offer>,  // One of each such model, from the best down.
+  is_in_the_way: Bool,      // What it was sent would make up a classroom for a waiting school.
+}
+
+// Goes on until no school waits because a site left a low-power classroom in stock. Each change
+// leaves other machines unused, so the sites are looked at afresh each time.
+fn undo_needless_yields(setup: Setup, take deal: Deal, patience: Int) -> Deal {
+  var trials_left = patience, sweeps = 0
+  while deal.has_waiting_school_for(setup.stock) {
+    var unused = deal.yields.keys().filter_map(rank => unused_by(edit deal, setup.applicant(rank)))
+    unused.sort_by(site => (not site.is_in_the_way, site.rank))
+    trials = unused.sum(site => 1 + site.classrooms.size)
+    if trials > trials_left {
+      // Once all those classrooms are taken, there's nothing left to try.
+      sweeps += 1
+      send_all_back(setup, edit deal, unused, looks_ahead: sweeps > patience)
+    } else {
+      trials_left -= trials
+      if try_each(setup, deal, unused) is some(better) {
+        deal = better
+        continue
+      }
+
+      site = unused.first_where(listed => listed.is_in_the_way) else break
+      deal.yields[site.rank] = some(site.classrooms[0])
+    }
+
+    deal = deal_stranding_none(setup, deal.yields, patience)
+  }
+
+  deal
+}
+
+// Has each of the sites in turn go back for a low-power classroom, while the stock lasts. This sets
+// the yields for the next deal, and uses up this deal's stock in working them out.
+fn send_all_back(setup: Setup, edit deal: Deal, unused: [Unused], looks_ahead: Bool) {
+  // Those that have one keep it. They'd only swap it for what's freed, and leave it unused in turn.
+  for rank in deal.yields.keys() {
+    if not deal.sends_low_power_to(rank) { continue }
+    sent = deal.shipment_for(rank)
+    deal.yields[rank] = some(Offer {
+      computers: deal.stock.picks_for(sent.computers),
+      monitors: deal.stock.picks_for(sent.monitors),
+      watts: sent.watts,
+    })
+  }
+
+  // What a site frees can spare a grid school its last resort, which leaves that for the next site,
+  // and so on. Looking ahead saves a deal for each. It only guesses what the school will choose,
+  // and a wrong guess can cost it its classroom, so it's kept for searches that drag on.
+  var on_last_resort = List<Int>()
+  for sent in reverse deal.shipments {
+    is_grid = setup.applicant(sent.rank).school.supply is :grid
+    if is_grid and deal.stock.is_low_power(sent.computers[0].model) {
+      on_last_resort.push(sent.rank)
+    }
+  }
+
+  for site in unused {
+    offer =
+      exchange(edit deal, setup.applicant(site.rank), shelf => shelf.is_low_power) else continue
+    deal.yields[site.rank] = some(offer)
+    while looks_ahead and on_last_resort.pop() is some(rank) {
+      if exchange(edit deal, setup.applicant(rank), shelf => not shelf.is_low_power) is not none {
+        break
+      }
+    }
+  }
+}
+
+// Puts the school's machines back in stock, if it can then take out a considered classroom.
+fn exchange(edit deal: Deal, applicant: Applicant, considers: fn(Shelf) -> Bool) -> Offer? {
+  sent = deal.shipment_for(applicant.rank)
+  borrowed = deal.stock.take_back(sent.computers + sent.monitors)
+  found = offers.best_offer(deal.stock, applicant, considers)
+  _ = deal.stock.hand_out(
+    if found is some(offer) { offer.computers + offer.monitors } else { borrowed }
+  )
+  found
+}
+
+// It leaves the deal as it was.
+fn unused_by(edit deal: Deal, site: Applicant) -> Unused? {
+  if deal.sends_low_power_to(site.rank) { return none }
+
+  sent = deal.shipment_for(site.rank)
+  borrowed = deal.stock.take_back(sent.computers + sent.monitors)
+  classrooms = offers.ranked_offers(deal.stock, site, shelf => shelf.is_low_power)
+  is_in_the_way = not classrooms.is_empty() and deal.has_waiting_school_for(deal.stock)
+  _ = deal.stock.hand_out(borrowed)
+  if classrooms.is_empty() { none } else { Unused { rank: site.rank, classrooms, is_in_the_way } }
+}
+
+// Deals again with each site's first call back. That may have it choose what another school needs,
+// so it's also tried with each of the classrooms that it left. Returns the first deal that serves a
+// waiting school and costs no school its classroom.
+fn try_each(setup: Setup, deal: Deal, unused: [Unused]) -> Deal? {
+  for site in unused {
+    trial = setup.deal(deal.yields.filter((rank, _) => rank != site.rank))
+    if improves_on(trial, deal) { return trial }
+  }
+
+  for site in unused {
+    var yields = copy deal.yields
+    for classroom in site.classrooms {
+      yields[site.rank] = some(classroom)
+      trial = setup.deal(yields)
+      if improves_on(trial, deal) { return trial }
+    }
+  }
+
+  none
+}
+
+fn improves_on(trial: Deal, deal: Deal) -> Bool {
+  trial.unserved.size < deal.unserved.size and deal.waiting_ranks().has_all(trial.waiting_ranks())
+}
