@@ -36,9 +36,9 @@ pub fn next_request(request: Request) -> Request fails Mistake {
   carry.over(request, plan)
 }
 
-internal fn draw_up(request: Request, turns: Int = yielding.turns_of_patience) -> Plan {
+internal fn draw_up(request: Request, budget: Int = yielding.work_budget) -> Plan {
   setup = Setup.new(request)
-  plan_from(setup, yielding.best_deal(setup, turns))
+  plan_from(setup, yielding.best_deal(setup, budget))
 }
 
 internal fn plan_from(setup: Setup, take deal: Deal) -> Plan {

@@ -386,12 +386,12 @@ fn serves_more(plan: Plan, other: Plan) -> Bool {
 }
 
 // Deals again with each such site's first call back, whoever might then gain, and by way of whom.
-fn check_each_yield(request: Request, turns: Int = yielding.turns_of_patience) {
-  plan = draw_up(request, turns)
+fn check_each_yield(request: Request, budget: Int = yielding.work_budget) {
+  plan = draw_up(request, budget)
   expect audit.passes(request, plan)
 
   setup = Setup.new(request)
-  deal = yielding.best_deal(setup, turns)
+  deal = yielding.best_deal(setup, budget)
   expect plan_from(setup, deal) == plan
 
   for sent in plan.shipments.filter(sent => plain.leaves_its_classroom(request, plan, sent)) {
@@ -416,24 +416,25 @@ test "the same holds where there's just enough for everyone" {
   for _ in 0..3000 { check_each_yield(rounds.tight_request(edit rng)) }
 }
 
-// A large round runs out of patience. With little or none, small rounds take the same shortcuts.
-fn check_shortcuts(request: Request, turns: Int) {
-  check_each_yield(request, turns)
+// A large round uses up its budget of work. With little or none, small rounds take the same
+// shortcuts.
+fn check_shortcuts(request: Request, budget: Int) {
+  check_each_yield(request, budget)
 
-  plan = draw_up(request, turns)
+  plan = draw_up(request, budget)
   usual = plan_if_yielding(request, [])
   expect plan.shipments == usual.shipments or is_better(plan, usual, sites_by_rank(request))
 
   // Unless it has tried each site, it leaves no such classroom while anyone might yet be served.
   everything = plain.items_in(request.inventory)
-  expect turns > 0
+  expect budget > 0
     or not plan.shipments.any(sent => plain.leaves_its_classroom(request, plan, sent))
     or not plan.waiting.any(entry => {
       plain.can_equip(request, plain.named(request, entry.school), everything)
     })
 }
 
-test "a search that runs out of patience keeps the solar rules" {
+test "a search that uses up its budget keeps the solar rules" {
   var rng = random.new(6)
   for n in 0..1500 {
     check_shortcuts(rounds.tight_request(edit rng), 8 * (n % 3))
@@ -441,19 +442,18 @@ test "a search that runs out of patience keeps the solar rules" {
   }
 }
 
-test "patient or not, a site yields for a weak one, though others below it are stranded" {
+test "whatever the budget, a site yields for a weak one, though others below it are stranded" {
   strong = ["a", "b", "c", "e", "f"].map(name => solar(name, 500))
   request = request_for(strong + [solar("d")], [batch(9, "netbook"), batch(6, "laptop")])
   expect not is_served(plan_if_yielding(request, []), "d")
-  expect draw_up(request, each(0, yielding.turns_of_patience)).waiting.map(entry => entry.school)
-    == ["f"]
+  expect draw_up(request, each(0, yielding.work_budget)).waiting.map(entry => entry.school) == ["f"]
 }
 
-test "patient or not, the one low-power classroom goes to the site that's in a school's way" {
+test "whatever the budget, the one low-power classroom goes to the site that's in a school's way" {
   north = School { ..solar("a", 500), region: "North" }
   request = request_for(
     [north, solar("b", 500), solar("c"), school("d", class_size: 6)],
     [batch(6, "netbook"), batch(3, "laptop", "northern"), batch(4, "laptop")],
   )
-  expect draw_up(request, each(0, yielding.turns_of_patience)).waiting.is_empty()
+  expect draw_up(request, each(0, yielding.work_budget)).waiting.is_empty()
 }

@@ -4,15 +4,26 @@ import ./deals { Deal, Setup, Yields }
 import ./offers { Offer }
 import ./stock { Applicant, Shelf }
 
-// The search for who should yield changes one site at a time, and each change takes a whole deal.
-// Its patience is how many such deals it makes before it changes many sites at once, which is this
-// over the number of schools.
-pub const turns_of_patience = 50_000
+// The search changes one site at a time, and each change takes a whole deal, which looks at every
+// school. So a round can afford this many deals, divided by its number of schools.
+pub const work_budget = 50_000
+
+// How long each part of the search goes on, before it takes a shortcut that changes more at once.
+data Limits {
+  redeals: Int,       // Deals in a row that give only stranded sites their first call back.
+  trials: Int,        // Deals in all that try a change to one site.
+  plain_sweeps: Int,  // Times that the sites go back together with no looking ahead.
+}
+
+fn Limits.new(budget: Int, schools: Int) -> Limits {
+  affordable = budget / schools
+  Limits { redeals: affordable, trials: affordable, plain_sweeps: affordable }
+}
 
 // A solar site with power to spare can take the only computers that a weaker site could run. So if
 // a site is left waiting, this also tries sending ordinary computers to the sites that can run
 // them, and keeps whichever deal serves the highest-ranked site that the other doesn't.
-pub fn best_deal(setup: Setup, turns: Int = turns_of_patience) -> Deal {
+pub fn best_deal(setup: Setup, budget: Int = work_budget) -> Deal {
   sites = setup.applicants.filter(applicant => applicant.school.supply is :solar)
   usual = setup.deal(Map())
   if usual.serves(sites).all(is_served => is_served) { return usual }
@@ -22,15 +33,15 @@ pub fn best_deal(setup: Setup, turns: Int = turns_of_patience) -> Deal {
   )
   if strong.is_empty() { return usual }
 
-  patience = turns / setup.applicants.size
+  limits = Limits(budget, setup.applicants.size)
   yields: Yields = Map.of(strong, site => (site.rank, none))
-  other = undo_needless_yields(setup, deal_stranding_none(setup, yields, patience), patience)
+  other = undo_needless_yields(setup, deal_stranding_none(setup, yields, limits), limits)
   if other.serves(sites) > usual.serves(sites) { other } else { usual }
 }
 
 // A site gives up its first call only if it's served without it.
-fn deal_stranding_none(setup: Setup, take yields: Yields, patience: Int) -> Deal {
-  var deals_made = 0
+fn deal_stranding_none(setup: Setup, take yields: Yields, limits: Limits) -> Deal {
+  var redeals = 0
   loop {
     deal = setup.deal(yields)
     waiting = deal.waiting_ranks()
@@ -39,8 +50,8 @@ fn deal_stranding_none(setup: Setup, take yields: Yields, patience: Int) -> Deal
 
     // A stranded site's first call can strand a site that had low-power computers without one, and
     // so on up the list. Giving all of those theirs back goes straight to the end of that.
-    deals_made += 1
-    if deals_made > patience {
+    redeals += 1
+    if redeals > limits.redeals {
       yields.retain((rank, _) => not deal.sends_low_power_to(rank))
     }
   }
@@ -55,8 +66,8 @@ data Unused {
 
 // Goes on until no school waits because a site left a low-power classroom in stock. Each change
 // leaves other machines unused, so the sites are looked at afresh each time.
-fn undo_needless_yields(setup: Setup, take deal: Deal, patience: Int) -> Deal {
-  var trials_left = patience, sweeps = 0
+fn undo_needless_yields(setup: Setup, take deal: Deal, limits: Limits) -> Deal {
+  var trials_left = limits.trials, sweeps = 0
   while deal.has_waiting_school_for(setup.stock) {
     var unused = deal.yields.keys().filter_map(rank => unused_by(edit deal, setup.applicant(rank)))
     unused.sort_by(site => (not site.is_in_the_way, site.rank))
@@ -64,7 +75,7 @@ fn undo_needless_yields(setup: Setup, take deal: Deal, patience: Int) -> Deal {
     if trials > trials_left {
       // Once all those classrooms are taken, there's nothing left to try.
       sweeps += 1
-      send_all_back(setup, edit deal, unused, looks_ahead: sweeps > patience)
+      send_all_back(setup, edit deal, unused, looks_ahead: sweeps > limits.plain_sweeps)
     } else {
       trials_left -= trials
       if try_each(setup, deal, unused) is some(better) {
@@ -76,7 +87,7 @@ fn undo_needless_yields(setup: Setup, take deal: Deal, patience: Int) -> Deal {
       deal.yields[site.rank] = some(site.classrooms[0])
     }
 
-    deal = deal_stranding_none(setup, deal.yields, patience)
+    deal = deal_stranding_none(setup, deal.yields, limits)
   }
 
   deal
