@@ -315,13 +315,15 @@ test "a grid school's extras are never what a solar site on the list may have" {
 // What would be shipped and left if just these sites gave up their first call.
 fn plan_if_yielding(request: Request, sites: [Text]) -> Plan {
   setup = Setup.new(request)
-  plan_from(setup, setup.deal(Map.of(sites, site => (plain.rank_of(request, site), none))))
+  plan_from(setup, setup.deal(setup.stances(site => sites.has(site.school.name))))
 }
 
 // The ranks of the sites that took a classroom that was left in stock, in place of choosing in
 // turn.
 pub fn ranks_that_went_back(request: Request) -> List<Int> {
-  yielding.best_deal(Setup.new(request)).yields.filter((_, offer) => offer is not none).keys()
+  yielding.best_deal(Setup.new(request)).stances
+    .filter((_, stance) => stance is :goes_back_for(_))
+    .keys()
 }
 
 fn is_served(plan: Plan, name: Str) -> Bool { plan.shipments.any(sent => sent.school == name) }
@@ -395,7 +397,7 @@ fn check_each_yield(request: Request, budget: Int = yielding.work_budget) {
   expect plan_from(setup, deal) == plan
 
   for sent in plan.shipments.filter(sent => plain.leaves_its_classroom(request, plan, sent)) {
-    trial = setup.deal(deal.yields.filter((rank, _) => rank != sent.rank))
+    trial = setup.deal(deal.stances_with(sent.rank, :calls_first))
     expect not serves_more(plan_from(setup, trial), plan)
   }
 }

@@ -20,24 +20,39 @@ pub fn Setup.new(request: Request) -> Setup {
 
 pub fn Setup.applicant(self, rank: Int) -> read Applicant { @applicants[rank - 1] }
 
-// The solar sites that give up their first call, by rank. Some have gone back for a low-power
-// classroom that was left in stock, which they get if the first calls still leave it.
-pub type Yields = Map<Int, Offer?>
+// When a solar site gets to choose, and from what.
+pub type Stance =
+  | calls_first           // It has first call on low-power computers.
+  | yields                // It gives that up, and chooses in its turn as a grid school does.
+  | goes_back_for(Offer)  // It yields, but has this classroom if the first calls still leave it.
+
+// The stance of every solar site, under its rank and in order of rank.
+pub type Stances = Map<Int, Stance>
+
+pub fn Setup.stances(self, yields: fn(Applicant) -> Bool) -> Stances {
+  sites = @applicants.filter(applicant => applicant.school.supply is :solar)
+  Map.of(sites, site => (site.rank, if yields(site) { Stance.yields } else { :calls_first }))
+}
 
 // One attempt at sharing out the stock.
-pub data Deal { yields: Yields, stock: Stock, shipments: List<Shipment>, unserved: List<Applicant> }
+pub data Deal {
+  stances: Stances,
+  stock: Stock,
+  shipments: List<Shipment>,
+  unserved: List<Applicant>,
+}
 
 // Solar sites have first call on low-power computers, unless they yield. Next come the sites that
 // have gone back for a classroom. Everything else goes by rank alone.
-pub fn Setup.deal(self, yields: Yields) -> Deal {
-  var deal = Deal { yields, stock: @stock, shipments: [], unserved: @applicants }
+pub fn Setup.deal(self, stances: Stances) -> Deal {
+  var deal = Deal { stances, stock: @stock, shipments: [], unserved: @applicants }
   deal.serve((left, applicant) => {
-    if applicant.school.supply is :grid or yields.has(applicant.rank) { return none }
+    if stances.get(applicant.rank) is not some(:calls_first) { return none }
     offers.best_offer(left, applicant, shelf => shelf.is_low_power)
   })
 
   deal.serve((left, applicant) => {
-    some(some(offer)) = yields.get(applicant.rank) else return none
+    some(:goes_back_for(offer)) = stances.get(applicant.rank) else return none
     if left.holds(offer.computers + offer.monitors) { offer } else { none }
   })
 
@@ -85,7 +100,20 @@ pub fn Deal.has_waiting_school_for(self, stock: Stock) -> Bool {
 
 pub fn Deal.waiting_ranks(self) -> Set<Int> { Set.of(@unserved.map(applicant => applicant.rank)) }
 
-pub fn Deal.serves(self, applicants: [Applicant]) -> List<Bool> {
-  served = Set.of(@shipments.map(shipment => shipment.rank))
-  applicants.map(applicant => served.has(applicant.rank))
+// Whether each solar site is served, in order of rank.
+pub fn Deal.sites_served(self) -> List<Bool> {
+  waiting = @waiting_ranks()
+  @stances.map((rank, _) => not waiting.has(rank))
+}
+
+// The ranks of the sites that have given up their first call.
+pub fn Deal.yielding_ranks(self) -> List<Int> {
+  @stances.filter_map((rank, stance) => if stance is :calls_first { none } else { rank })
+}
+
+// The same stances, but for one site's.
+pub fn Deal.stances_with(self, rank: Int, take stance: Stance) -> Stances {
+  var stances = copy @stances
+  stances[rank] = stance
+  stances
 }

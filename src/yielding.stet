@@ -1,6 +1,6 @@
 // Searches for the solar sites that should yield, which is to give up their first call on low-power
 // computers so that another site can be served.
-import ./deals { Deal, Setup, Yields }
+import ./deals { Deal, Setup, Stances }
 import ./offers { Offer }
 import ./stock { Applicant, Shelf }
 
@@ -24,35 +24,37 @@ fn Limits.new(budget: Int, schools: Int) -> Limits {
 // a site is left waiting, this also tries sending ordinary computers to the sites that can run
 // them, and keeps whichever deal serves the highest-ranked site that the other doesn't.
 pub fn best_deal(setup: Setup, budget: Int = work_budget) -> Deal {
-  sites = setup.applicants.filter(applicant => applicant.school.supply is :solar)
-  usual = setup.deal(Map())
-  if usual.serves(sites).all(is_served => is_served) { return usual }
+  usual = setup.deal(setup.stances(_ => false))
+  if usual.sites_served().all(is_served => is_served) { return usual }
 
-  strong = sites.filter(
-    site => offers.best_offer(setup.stock, site, shelf => not shelf.is_low_power) is not none
-  )
-  if strong.is_empty() { return usual }
+  generous = setup.stances(site => can_have_ordinary(setup, site))
+  if generous.all((_, stance) => stance is :calls_first) { return usual }
 
   limits = Limits(budget, setup.applicants.size)
-  yields: Yields = Map.of(strong, site => (site.rank, none))
-  other = undo_needless_yields(setup, deal_stranding_none(setup, yields, limits), limits)
-  if other.serves(sites) > usual.serves(sites) { other } else { usual }
+  other = undo_needless_yields(setup, deal_stranding_none(setup, generous, limits), limits)
+  if other.sites_served() > usual.sites_served() { other } else { usual }
 }
 
-// A site gives up its first call only if it's served without it.
-fn deal_stranding_none(setup: Setup, take yields: Yields, limits: Limits) -> Deal {
+fn can_have_ordinary(setup: Setup, site: Applicant) -> Bool {
+  offers.best_offer(setup.stock, site, shelf => not shelf.is_low_power) is not none
+}
+
+// A site that yields and then isn't served is stranded, and gets its first call back.
+fn deal_stranding_none(setup: Setup, take stances: Stances, limits: Limits) -> Deal {
   var redeals = 0
   loop {
-    deal = setup.deal(yields)
+    deal = setup.deal(stances)
     waiting = deal.waiting_ranks()
-    if not yields.any((rank, _) => waiting.has(rank)) { return deal }
-    yields.retain((rank, _) => not waiting.has(rank))
+    yielding = deal.yielding_ranks()
+    if not yielding.any(rank => waiting.has(rank)) { return deal }
 
     // A stranded site's first call can strand a site that had low-power computers without one, and
     // so on up the list. Giving all of those theirs back goes straight to the end of that.
     redeals += 1
-    if redeals > limits.redeals {
-      yields.retain((rank, _) => not deal.sends_low_power_to(rank))
+    for rank in yielding {
+      if waiting.has(rank) or (redeals > limits.redeals and deal.sends_low_power_to(rank)) {
+        stances[rank] = :calls_first
+      }
     }
   }
 }
@@ -69,7 +71,8 @@ data Unused {
 fn undo_needless_yields(setup: Setup, take deal: Deal, limits: Limits) -> Deal {
   var trials_left = limits.trials, sweeps = 0
   while deal.has_waiting_school_for(setup.stock) {
-    var unused = deal.yields.keys().filter_map(rank => unused_by(edit deal, setup.applicant(rank)))
+    var unused =
+      deal.yielding_ranks().filter_map(rank => unused_by(edit deal, setup.applicant(rank)))
     unused.sort_by(site => (not site.is_in_the_way, site.rank))
     trials = unused.sum(site => 1 + site.classrooms.size)
     if trials > trials_left {
@@ -84,23 +87,23 @@ fn undo_needless_yields(setup: Setup, take deal: Deal, limits: Limits) -> Deal {
       }
 
       site = unused.first_where(listed => listed.is_in_the_way) else break
-      deal.yields[site.rank] = some(site.classrooms[0])
+      deal.stances[site.rank] = :goes_back_for(site.classrooms[0])
     }
 
-    deal = deal_stranding_none(setup, deal.yields, limits)
+    deal = deal_stranding_none(setup, deal.stances, limits)
   }
 
   deal
 }
 
 // Has each of the sites in turn go back for a low-power classroom, while the stock lasts. This sets
-// the yields for the next deal, and uses up this deal's stock in working them out.
+// the stances for the next deal, and uses up this deal's stock in working them out.
 fn send_all_back(setup: Setup, edit deal: Deal, unused: [Unused], looks_ahead: Bool) {
   // Those that have one keep it. They'd only swap it for what's freed, and leave it unused in turn.
-  for rank in deal.yields.keys() {
+  for rank in deal.yielding_ranks() {
     if not deal.sends_low_power_to(rank) { continue }
     sent = deal.shipment_for(rank)
-    deal.yields[rank] = some(Offer {
+    deal.stances[rank] = :goes_back_for(Offer {
       computers: deal.stock.picks_for(sent.computers),
       monitors: deal.stock.picks_for(sent.monitors),
       watts: sent.watts,
@@ -121,7 +124,7 @@ fn send_all_back(setup: Setup, edit deal: Deal, unused: [Unused], looks_ahead: B
   for site in unused {
     offer =
       exchange(edit deal, setup.applicant(site.rank), shelf => shelf.is_low_power) else continue
-    deal.yields[site.rank] = some(offer)
+    deal.stances[site.rank] = :goes_back_for(offer)
     while looks_ahead and on_last_resort.pop() is some(rank) {
       if exchange(edit deal, setup.applicant(rank), shelf => not shelf.is_low_power) is not none {
         break
@@ -158,15 +161,13 @@ fn unused_by(edit deal: Deal, site: Applicant) -> Unused? {
 // waiting school and costs no school its classroom.
 fn try_each(setup: Setup, deal: Deal, unused: [Unused]) -> Deal? {
   for site in unused {
-    trial = setup.deal(deal.yields.filter((rank, _) => rank != site.rank))
+    trial = setup.deal(deal.stances_with(site.rank, :calls_first))
     if improves_on(trial, deal) { return trial }
   }
 
   for site in unused {
-    var yields = copy deal.yields
     for classroom in site.classrooms {
-      yields[site.rank] = some(classroom)
-      trial = setup.deal(yields)
+      trial = setup.deal(deal.stances_with(site.rank, :goes_back_for(classroom)))
       if improves_on(trial, deal) { return trial }
     }
   }
