@@ -5,7 +5,7 @@ pub module
 import ./audit
 import ./carry
 import ./deals { Deal, Setup }
-import ./offers
+import ./offers { Offer }
 import ./plan { Plan, Shipment, Waiting }
 import ./promises
 import ./request { Mistake, Request }
@@ -41,17 +41,33 @@ internal fn draw_up(request: Request, budget: Int = yielding.work_budget) -> Pla
   plan_from(setup, yielding.best_deal(setup, budget))
 }
 
-internal fn plan_from(setup: Setup, take deal: Deal) -> Plan {
-  var stock = take deal.stock
-  var shipments = deal.shipments.sorted_by(shipment => shipment.rank)
+// Serial numbers leave in the order that the classrooms were dealt, and extras come after them all.
+internal fn plan_from(setup: Setup, deal: Deal) -> Plan {
+  var stock = copy setup.stock
+  var shipments =
+    deal.classrooms.map((rank, offer) => ship(edit stock, setup.applicant(rank), offer))
+  shipments.sort_by(shipment => shipment.rank)
   for edit shipment in shipments {
     add_extras(edit stock, setup.applicant(shipment.rank), edit shipment)
   }
 
   Plan {
     shipments,
-    waiting: deal.unserved.map(applicant => keep_waiting(stock, applicant)),
+    waiting: deal.waiting.map(rank => keep_waiting(stock, setup.applicant(rank))),
     unshipped: stock.remaining(),
+  }
+}
+
+fn ship(edit stock: Stock, applicant: Applicant, offer: Offer) -> Shipment {
+  Shipment {
+    school: applicant.school.name,
+    rank: applicant.rank,
+    is_overdue: applicant.is_overdue,
+    seats: applicant.needs.seats,
+    spares: applicant.needs.spares,
+    watts: offer.watts,
+    computers: stock.hand_out(offer.computers),
+    monitors: stock.hand_out(offer.monitors),
   }
 }
 

@@ -1,6 +1,5 @@
 // Deals out the stock as classrooms, to one school at a time.
 import ./offers { Offer }
-import ./plan { Shipment }
 import ./ranking
 import ./request { Request }
 import ./stock { Applicant, Stock }
@@ -34,77 +33,50 @@ pub fn Setup.stances(self, yields: fn(Applicant) -> Bool) -> Stances {
   Map.of(sites, site => (site.rank, if yields(site) { Stance.yields } else { :calls_first }))
 }
 
-// One attempt at sharing out the stock.
+// One attempt at sharing out the stock. It counts machines, and leaves it to the plan to name them.
 pub data Deal {
   stances: Stances,
-  stock: Stock,
-  shipments: List<Shipment>,
-  unserved: List<Applicant>,
+  classrooms: Map<Int, Offer> = Map(),  // Under the school's rank, in the order they were dealt.
+  waiting: List<Int> = [],              // The ranks of the other schools, in order.
+  left: Stock,
 }
 
 // Solar sites have first call on low-power computers, unless they yield. Next come the sites that
 // have gone back for a classroom. Everything else goes by rank alone.
 pub fn Setup.deal(self, stances: Stances) -> Deal {
-  var deal = Deal { stances, stock: @stock, shipments: [], unserved: @applicants }
-  deal.serve((left, applicant) => {
-    if stances.get(applicant.rank) is not some(:calls_first) { return none }
-    offers.best_offer(left, applicant, shelf => shelf.is_low_power)
-  })
+  var deal = Deal { stances, left: @stock }
+  for rank, stance in stances {
+    if stance is :calls_first
+        and offers.best_offer(deal.left, @applicant(rank), shelf => shelf.is_low_power)
+          is some(offer) {
+      deal.give(rank, offer)
+    }
+  }
 
-  deal.serve((left, applicant) => {
-    some(:goes_back_for(offer)) = stances.get(applicant.rank) else return none
-    if left.holds(offer.computers + offer.monitors) { offer } else { none }
-  })
+  for rank, stance in stances {
+    if stance is :goes_back_for(offer) and deal.left.holds(offer.picks()) { deal.give(rank, offer) }
+  }
 
-  deal.serve((left, applicant) => offers.best_offer(left, applicant, _ => true))
+  for applicant in @applicants {
+    if deal.serves(applicant.rank) { continue }
+    match offers.best_offer(deal.left, applicant, _ => true) {
+      some(offer) => deal.give(applicant.rank, offer)
+      none => deal.waiting.push(applicant.rank)
+    }
+  }
+
   deal
 }
 
-// Gives each unserved applicant in turn the classroom that's found for it in what's left, if any.
-fn Deal.serve(edit self, find: fn(Stock, Applicant) -> Offer?) {
-  in_line = replace(edit @unserved, [])
-  for applicant in take in_line {
-    if find(@stock, applicant) is some(offer) {
-      @shipments.push(ship(edit @stock, applicant, offer))
-    } else {
-      @unserved.push(applicant)
-    }
-  }
+fn Deal.give(edit self, rank: Int, take offer: Offer) {
+  @left.take_out(offer.picks())
+  @classrooms[rank] = offer
 }
 
-fn ship(edit stock: Stock, applicant: Applicant, offer: Offer) -> Shipment {
-  Shipment {
-    school: applicant.school.name,
-    rank: applicant.rank,
-    is_overdue: applicant.is_overdue,
-    seats: applicant.needs.seats,
-    spares: applicant.needs.spares,
-    watts: offer.watts,
-    computers: stock.hand_out(offer.computers),
-    monitors: stock.hand_out(offer.monitors),
-  }
-}
-
-pub fn Deal.shipment_for(self, rank: Int) -> read Shipment {
-  @shipments.first_where(shipment => shipment.rank == rank)
-    else panic("a site yields only if it's served")
-}
-
-pub fn Deal.sends_low_power_to(self, rank: Int) -> Bool {
-  @stock.is_low_power(@shipment_for(rank).computers[0].model)
-}
-
-pub fn Deal.has_waiting_school_for(self, stock: Stock) -> Bool {
-  @unserved.any(applicant => offers.best_offer(stock, applicant, _ => true) is not none)
-}
-
-pub fn Deal.waiting_ranks(self) -> Set<Int> { Set.of(@unserved.map(applicant => applicant.rank)) }
+pub fn Deal.serves(self, rank: Int) -> Bool { @classrooms.has(rank) }
 
 // Whether each solar site is served, in order of rank.
-pub fn Deal.sites_served(self) -> List<Bool> {
-  waiting = @waiting_ranks()
-  @stances.map((rank, _) => not waiting.has(rank))
-}
+pub fn Deal.sites_served(self) -> List<Bool> { @stances.map((rank, _) => @serves(rank)) }
 
 // The ranks of the sites that have given up their first call.
 pub fn Deal.yielding_ranks(self) -> List<Int> {

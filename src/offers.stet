@@ -2,7 +2,14 @@
 import ./classroom { Units }
 import ./stock { Applicant, Pick, Shelf, Stock, units_in }
 
-pub data Offer { computers: List<Pick>, monitors: List<Pick>, watts: Int }
+pub data Offer {
+  computers: List<Pick>,
+  monitors: List<Pick>,
+  watts: Int,
+  is_low_power: Bool,  // Its computers are.
+}
+
+pub fn Offer.picks(self) -> List<Pick> { @computers + @monitors }
 
 // Of the classrooms on the considered shelves, chooses the one that others will miss least. That's
 // the one with the fewest saved computers, then the least in demand, and then the hungriest.
@@ -97,13 +104,14 @@ fn complete(
   wanted = applicant.needs.computers()
   limit = applicant.school.available_watts
   computer_watts = wanted * shelf.model.watts
+  is_low_power = shelf.is_low_power
   if shelf.model.kind is :laptop {
-    return Offer { computers, monitors: [], watts: computer_watts }
+    return Offer { computers, monitors: [], watts: computer_watts, is_low_power }
   }
 
   monitors = try monitors_for(stock, shelf, applicant, wanted, limit)
   watts = computer_watts + stock.watts_of(monitors)
-  if watts <= limit { Offer { computers, monitors, watts } } else { none }
+  if watts <= limit { Offer { computers, monitors, watts, is_low_power } } else { none }
 }
 
 // Returns as many extra spares as the school asked for and may have, that draw at most `limit`.
@@ -123,6 +131,7 @@ pub fn extras_from(stock: Stock, shelf: Shelf, applicant: Applicant, limit: Int)
     computers: stock.gather(shelf.computers, count, lot => applicant.may_have_as_extra(lot)),
     monitors,
     watts: count * shelf.model.watts + stock.watts_of(monitors),
+    is_low_power: shelf.is_low_power,
   }
 }
 

@@ -12,7 +12,7 @@ pub data Lot {
   donor_index: Size,       // The donor's position in the request.
   is_saved: Bool = false,  // It's low-power computers that a solar site on the list may have.
   demand: Int = 0,         // How many schools could use it, at the start of the round.
-  serials: List<Name>,     // Those still here, with the next to leave at the end.
+  serials: List<Name>,     // All that the round began with, in the order that they leave.
 }
 
 // One model of computer. Its lists hold positions in the stock's lots.
@@ -28,8 +28,12 @@ pub data Shelf {
 
 pub data Pick { lot: Size, count: Size }
 
-// The lots are in order of model, and then of donor.
-pub type Stock { pub readonly lots: List<Lot>, pub readonly shelves: List<Shelf> }
+// Only the counts change as machines leave, and copies share the rest, so a copy is cheap.
+pub type Stock {
+  pub readonly lots: Frozen<List<Lot>>,  // In order of model, and then of donor.
+  pub readonly shelves: Frozen<List<Shelf>>,
+  counts: List<Size>,  // How many of each lot are still here.
+}
 
 // A school, with what every search needs to know about it.
 pub data Applicant {
@@ -86,7 +90,8 @@ pub fn Stock.new(request: Request) -> Stock {
   }
 
   shelves.sort_by(shelf => shelf.name[..])
-  Stock { lots, shelves }
+  counts: List<Size> = lots.map(lot => lot.serials.size)
+  Stock { lots: Frozen.of(lots), shelves: Frozen.of(shelves), counts }
 }
 
 fn lots_of(request: Request) -> List<Lot> {
@@ -106,7 +111,7 @@ fn lots_of(request: Request) -> List<Lot> {
       watts: model_of(request, model).watts,
       donor,
       donor_index: donor_indexes.get(donor) else panic("a valid request lists each batch's donor"),
-      serials: serials.sorted().reversed(),
+      serials: serials.sorted(),
     })
   }
 
@@ -124,7 +129,7 @@ pub fn Stock.save_for_solar(edit self, applicants: [Applicant]) {
   for shelf in @shelves {
     if not shelf.is_low_power { continue }
     for at in shelf.computers {
-      @lots[at].is_saved = sites.any(site => site.may_have(@lots[at]))
+      @lots.edit_value(lots => lots[at].is_saved = sites.any(site => site.may_have(lots[at])))
     }
   }
 }
@@ -132,21 +137,28 @@ pub fn Stock.save_for_solar(edit self, applicants: [Applicant]) {
 // Records each lot's demand, and brings forward what the fewest schools could use, such as a gift
 // for one region or a monitor that's too hungry for most. Saved computers go to the back.
 pub fn Stock.arrange_by(edit self, demand: [Int]) {
-  for at, count in demand { @lots[at].demand = count }
-  for edit shelf in @shelves {
-    shelf.computers.sort_by(at => (@lots[at].is_saved, demand[at]))
-    shelf.monitors.sort_by(at => (demand[at], -@lots[at].watts))
-    shelf.lightest_monitors.sort_by(at => (@lots[at].watts, demand[at]))
-  }
+  @lots.edit_value(lots => {
+    for at, count in demand { lots[at].demand = count }
+  })
+
+  @shelves.edit_value(shelves => {
+    for edit shelf in shelves {
+      shelf.computers.sort_by(at => (@lots[at].is_saved, demand[at]))
+      shelf.monitors.sort_by(at => (demand[at], -@lots[at].watts))
+      shelf.lightest_monitors.sort_by(at => (@lots[at].watts, demand[at]))
+    }
+  })
 }
 
 // Picks as many of the wanted units as it can from the accepted lots, going through them in order.
 pub fn Stock.gather(self, order: [Size], wanted: Units, accepts: fn(Lot) -> Bool) -> List<Pick> {
+  // This is the hottest loop. With slices of one size, it tests each position just once.
+  lots = @lots.value[..]
+  counts = @counts[..lots.size]
   var picks = List<Pick>(), missing = Int(wanted)
   for at in order {
-    lot = @lots[at]
-    if lot.serials.is_empty() or not accepts(lot) { continue }
-    count = min(missing, lot.serials.size)
+    if counts[at] == 0 or not accepts(lots[at]) { continue }
+    count = min(missing, counts[at])
     picks.push(Pick { lot: at, count })
     missing -= count
     if missing == 0 { break }
@@ -156,11 +168,7 @@ pub fn Stock.gather(self, order: [Size], wanted: Units, accepts: fn(Lot) -> Bool
 }
 
 pub fn Stock.holds(self, picks: [Pick]) -> Bool {
-  picks.all(pick => pick.count <= @lots[pick.lot].serials.size)
-}
-
-pub fn Stock.is_low_power(self, model: Str) -> Bool {
-  @shelves.any(shelf => shelf.name == model and shelf.is_low_power)
+  picks.all(pick => pick.count <= @counts[pick.lot])
 }
 
 pub fn units_in(picks: [Pick]) -> Int { picks.sum(pick => pick.count) }
@@ -173,38 +181,39 @@ pub fn Stock.demand_for(self, picks: [Pick]) -> Int {
   picks.sum(pick => pick.count * @lots[pick.lot].demand)
 }
 
+pub fn Stock.take_out(edit self, picks: [Pick]) {
+  for pick in picks { @counts[pick.lot] -= pick.count }
+}
+
+// What the stock would be if these picks hadn't been taken out.
+pub fn Stock.with_returned(self, picks: [Pick]) -> Stock {
+  var stock = copy self
+  for pick in picks { stock.counts[pick.lot] += pick.count }
+  stock
+}
+
+// Takes out the picks, and says which machines they are.
 pub fn Stock.hand_out(edit self, picks: [Pick]) -> List<Item> {
   var items = List<Item>()
   for pick in picks {
-    edit lot = @lots[pick.lot]
-    for _ in 0..pick.count {
-      serial = lot.serials.pop() else panic("a pick is no larger than its lot")
+    lot = @lots[pick.lot]
+    for serial in @serials_left(pick.lot)[..pick.count] {
       items.push(Item { serial, model: lot.model, donor: lot.donor })
     }
   }
 
+  @take_out(picks)
   items
 }
 
-// Puts back items that were handed out, and returns the picks that would hand them out again.
-pub fn Stock.take_back(edit self, items: [Item]) -> List<Pick> {
-  for item in reverse items { @lots[@lot_of(item)].serials.push(item.serial) }
-  @picks_for(items)
-}
-
-pub fn Stock.picks_for(self, items: [Item]) -> List<Pick> {
-  runs = items.chunks_by(item => (item.model[..], item.donor[..]))
-  runs.map(run => Pick { lot: @lot_of(run[0]), count: run.size })
-}
-
-fn Stock.lot_of(self, item: Item) -> Size {
-  @lots.partition_point(lot => (lot.model[..], lot.donor[..]) < (item.model[..], item.donor[..]))
-}
-
 pub fn Stock.remaining(self) -> List<Batch> {
-  @lots.filter_map(lot => if not lot.serials.is_empty() {
-    Batch { donor: lot.donor, model: lot.model, serials: lot.serials.reversed() }
-  } else {
-    none
-  })
+  var batches = List<Batch>()
+  for at, lot in @lots {
+    if @counts[at] == 0 { continue }
+    batches.push(Batch { donor: lot.donor, model: lot.model, serials: copy @serials_left(at) })
+  }
+
+  batches
 }
+
+fn Stock.serials_left(self, lot: Size) -> [Name] { @lots[lot].serials.last_items(@counts[lot]) }

@@ -2,7 +2,7 @@
 // computers so that another site can be served.
 import ./deals { Deal, Setup, Stances }
 import ./offers { Offer }
-import ./stock { Applicant, Shelf }
+import ./stock { Applicant, Shelf, Stock }
 
 // The search changes one site at a time, and each change takes a whole deal, which looks at every
 // school. So a round can afford this many deals, divided by its number of schools.
@@ -44,15 +44,15 @@ fn deal_stranding_none(setup: Setup, take stances: Stances, limits: Limits) -> D
   var redeals = 0
   loop {
     deal = setup.deal(stances)
-    waiting = deal.waiting_ranks()
     yielding = deal.yielding_ranks()
-    if not yielding.any(rank => waiting.has(rank)) { return deal }
+    if yielding.all(rank => deal.serves(rank)) { return deal }
 
     // A stranded site's first call can strand a site that had low-power computers without one, and
     // so on up the list. Giving all of those theirs back goes straight to the end of that.
     redeals += 1
     for rank in yielding {
-      if waiting.has(rank) or (redeals > limits.redeals and deal.sends_low_power_to(rank)) {
+      if not deal.serves(rank)
+          or (redeals > limits.redeals and deal.classrooms[rank].is_low_power) {
         stances[rank] = :calls_first
       }
     }
@@ -70,9 +70,8 @@ data Unused {
 // leaves other machines unused, so the sites are looked at afresh each time.
 fn undo_needless_yields(setup: Setup, take deal: Deal, limits: Limits) -> Deal {
   var trials_left = limits.trials, sweeps = 0
-  while deal.has_waiting_school_for(setup.stock) {
-    var unused =
-      deal.yielding_ranks().filter_map(rank => unused_by(edit deal, setup.applicant(rank)))
+  while could_serve_more(setup, deal, setup.stock) {
+    var unused = deal.yielding_ranks().filter_map(rank => unused_by(setup, deal, rank))
     unused.sort_by(site => (not site.is_in_the_way, site.rank))
     trials = unused.sum(site => 1 + site.classrooms.size)
     if trials > trials_left {
@@ -97,63 +96,63 @@ fn undo_needless_yields(setup: Setup, take deal: Deal, limits: Limits) -> Deal {
 }
 
 // Has each of the sites in turn go back for a low-power classroom, while the stock lasts. This sets
-// the stances for the next deal, and uses up this deal's stock in working them out.
+// the stances for the next deal.
 fn send_all_back(setup: Setup, edit deal: Deal, unused: [Unused], looks_ahead: Bool) {
   // Those that have one keep it. They'd only swap it for what's freed, and leave it unused in turn.
   for rank in deal.yielding_ranks() {
-    if not deal.sends_low_power_to(rank) { continue }
-    sent = deal.shipment_for(rank)
-    deal.stances[rank] = :goes_back_for(Offer {
-      computers: deal.stock.picks_for(sent.computers),
-      monitors: deal.stock.picks_for(sent.monitors),
-      watts: sent.watts,
-    })
+    sent = deal.classrooms[rank]
+    if sent.is_low_power { deal.stances[rank] = :goes_back_for(sent) }
   }
 
   // What a site frees can spare a grid school its last resort, which leaves that for the next site,
   // and so on. Looking ahead saves a deal for each. It only guesses what the school will choose,
   // and a wrong guess can cost it its classroom, so it's kept for searches that drag on.
   var on_last_resort = List<Int>()
-  for sent in reverse deal.shipments {
-    is_grid = setup.applicant(sent.rank).school.supply is :grid
-    if is_grid and deal.stock.is_low_power(sent.computers[0].model) {
-      on_last_resort.push(sent.rank)
-    }
+  for rank in reverse deal.classrooms.keys() {
+    is_grid = setup.applicant(rank).school.supply is :grid
+    if is_grid and deal.classrooms[rank].is_low_power { on_last_resort.push(rank) }
   }
 
+  var left = copy deal.left
   for site in unused {
-    offer =
-      exchange(edit deal, setup.applicant(site.rank), shelf => shelf.is_low_power) else continue
+    offer = exchange(setup, deal, edit left, site.rank, shelf => shelf.is_low_power) else continue
     deal.stances[site.rank] = :goes_back_for(offer)
     while looks_ahead and on_last_resort.pop() is some(rank) {
-      if exchange(edit deal, setup.applicant(rank), shelf => not shelf.is_low_power) is not none {
+      if exchange(setup, deal, edit left, rank, shelf => not shelf.is_low_power) is not none {
         break
       }
     }
   }
 }
 
-// Puts the school's machines back in stock, if it can then take out a considered classroom.
-fn exchange(edit deal: Deal, applicant: Applicant, considers: fn(Shelf) -> Bool) -> Offer? {
-  sent = deal.shipment_for(applicant.rank)
-  borrowed = deal.stock.take_back(sent.computers + sent.monitors)
-  found = offers.best_offer(deal.stock, applicant, considers)
-  _ = deal.stock.hand_out(
-    if found is some(offer) { offer.computers + offer.monitors } else { borrowed }
-  )
-  found
+// Swaps the classroom that the school was dealt for a considered one, if `left` then has one.
+fn exchange(
+  setup: Setup,
+  deal: Deal,
+  edit left: Stock,
+  rank: Int,
+  considers: fn(Shelf) -> Bool,
+) -> Offer? {
+  freed = left.with_returned(deal.classrooms[rank].picks())
+  offer = try offers.best_offer(freed, setup.applicant(rank), considers)
+  left = freed
+  left.take_out(offer.picks())
+  offer
 }
 
-// It leaves the deal as it was.
-fn unused_by(edit deal: Deal, site: Applicant) -> Unused? {
-  if deal.sends_low_power_to(site.rank) { return none }
+fn unused_by(setup: Setup, deal: Deal, rank: Int) -> Unused? {
+  sent = deal.classrooms[rank]
+  if sent.is_low_power { return none }
 
-  sent = deal.shipment_for(site.rank)
-  borrowed = deal.stock.take_back(sent.computers + sent.monitors)
-  classrooms = offers.ranked_offers(deal.stock, site, shelf => shelf.is_low_power)
-  is_in_the_way = not classrooms.is_empty() and deal.has_waiting_school_for(deal.stock)
-  _ = deal.stock.hand_out(borrowed)
-  if classrooms.is_empty() { none } else { Unused { rank: site.rank, classrooms, is_in_the_way } }
+  freed = deal.left.with_returned(sent.picks())
+  classrooms = offers.ranked_offers(freed, setup.applicant(rank), shelf => shelf.is_low_power)
+  if classrooms.is_empty() { return none }
+  Unused { rank, classrooms, is_in_the_way: could_serve_more(setup, deal, freed) }
+}
+
+// True if the stock has a classroom for a school that the deal leaves waiting.
+fn could_serve_more(setup: Setup, deal: Deal, stock: Stock) -> Bool {
+  deal.waiting.any(rank => offers.best_offer(stock, setup.applicant(rank), _ => true) is not none)
 }
 
 // Deals again with each site's first call back. That may have it choose what another school needs,
@@ -176,5 +175,5 @@ fn try_each(setup: Setup, deal: Deal, unused: [Unused]) -> Deal? {
 }
 
 fn improves_on(trial: Deal, deal: Deal) -> Bool {
-  trial.unserved.size < deal.unserved.size and deal.waiting_ranks().has_all(trial.waiting_ranks())
+  trial.waiting.size < deal.waiting.size and not trial.waiting.any(rank => deal.serves(rank))
 }
