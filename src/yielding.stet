@@ -2,7 +2,7 @@
 // computers so that another site can be served.
 import ./deals { Deal, Setup, Stances }
 import ./offers { Offer }
-import ./stock { Applicant, Shelf, Stock }
+import ./stock { Applicant, Stock }
 
 // The search changes one site at a time, and each change takes a whole deal, which looks at every
 // school. So a round can afford this many deals, divided by its number of schools.
@@ -66,80 +66,6 @@ data Unused {
   is_in_the_way: Bool,      // What it was sent would make up a classroom for a waiting school.
 }
 
-// Goes on until no school waits because a site left a low-power classroom in stock. Each change
-// leaves other machines unused, so the sites are looked at afresh each time.
-fn undo_needless_yields(setup: Setup, take deal: Deal, limits: Limits) -> Deal {
-  var trials_left = limits.trials, sweeps = 0
-  while could_serve_more(setup, deal, setup.stock) {
-    var unused = deal.yielding_ranks().filter_map(rank => unused_by(setup, deal, rank))
-    unused.sort_by(site => (not site.is_in_the_way, site.rank))
-    trials = unused.sum(site => 1 + site.classrooms.size)
-    if trials > trials_left {
-      // Once all those classrooms are taken, there's nothing left to try.
-      sweeps += 1
-      send_all_back(setup, edit deal, unused, looks_ahead: sweeps > limits.plain_sweeps)
-    } else {
-      trials_left -= trials
-      if try_each(setup, deal, unused) is some(better) {
-        deal = better
-        continue
-      }
-
-      site = unused.first_where(listed => listed.is_in_the_way) else break
-      deal.stances[site.rank] = :goes_back_for(site.classrooms[0])
-    }
-
-    deal = deal_stranding_none(setup, deal.stances, limits)
-  }
-
-  deal
-}
-
-// Has each of the sites in turn go back for a low-power classroom, while the stock lasts. This sets
-// the stances for the next deal.
-fn send_all_back(setup: Setup, edit deal: Deal, unused: [Unused], looks_ahead: Bool) {
-  // Those that have one keep it. They'd only swap it for what's freed, and leave it unused in turn.
-  for rank in deal.yielding_ranks() {
-    sent = deal.classrooms[rank]
-    if sent.is_low_power { deal.stances[rank] = :goes_back_for(sent) }
-  }
-
-  // What a site frees can spare a grid school its last resort, which leaves that for the next site,
-  // and so on. Looking ahead saves a deal for each. It only guesses what the school will choose,
-  // and a wrong guess can cost it its classroom, so it's kept for searches that drag on.
-  var on_last_resort = List<Int>()
-  for rank in reverse deal.classrooms.keys() {
-    is_grid = setup.applicant(rank).school.supply is :grid
-    if is_grid and deal.classrooms[rank].is_low_power { on_last_resort.push(rank) }
-  }
-
-  var left = copy deal.left
-  for site in unused {
-    offer = exchange(setup, deal, edit left, site.rank, shelf => shelf.is_low_power) else continue
-    deal.stances[site.rank] = :goes_back_for(offer)
-    while looks_ahead and on_last_resort.pop() is some(rank) {
-      if exchange(setup, deal, edit left, rank, shelf => not shelf.is_low_power) is not none {
-        break
-      }
-    }
-  }
-}
-
-// Swaps the classroom that the school was dealt for a considered one, if `left` then has one.
-fn exchange(
-  setup: Setup,
-  deal: Deal,
-  edit left: Stock,
-  rank: Int,
-  considers: fn(Shelf) -> Bool,
-) -> Offer? {
-  freed = left.with_returned(deal.classrooms[rank].picks())
-  offer = try offers.best_offer(freed, setup.applicant(rank), considers)
-  left = freed
-  left.take_out(offer.picks())
-  offer
-}
-
 fn unused_by(setup: Setup, deal: Deal, rank: Int) -> Unused? {
   sent = deal.classrooms[rank]
   if sent.is_low_power { return none }
@@ -153,6 +79,36 @@ fn unused_by(setup: Setup, deal: Deal, rank: Int) -> Unused? {
 // True if the stock has a classroom for a school that the deal leaves waiting.
 fn could_serve_more(setup: Setup, deal: Deal, stock: Stock) -> Bool {
   deal.waiting.any(rank => offers.best_offer(stock, setup.applicant(rank), _ => true) is not none)
+}
+
+// Goes on until no school waits because one site left a low-power classroom in stock. Each change
+// leaves other machines unused, so the sites are looked at afresh each time.
+fn undo_needless_yields(setup: Setup, take deal: Deal, limits: Limits) -> Deal {
+  var trials_left = limits.trials, sweeps = 0
+  while could_serve_more(setup, deal, setup.stock) {
+    var unused = deal.yielding_ranks().filter_map(rank => unused_by(setup, deal, rank))
+    unused.sort_by(site => (not site.is_in_the_way, site.rank))
+    trials = unused.sum(site => 1 + site.classrooms.size)
+    if trials > trials_left {
+      // Once all those classrooms are taken, there's nothing left to try.
+      sweeps += 1
+      stances = sweep(setup, deal, unused, looks_ahead: sweeps > limits.plain_sweeps)
+      deal = deal_stranding_none(setup, stances, limits)
+      continue
+    }
+
+    trials_left -= trials
+    if try_each(setup, deal, unused) is some(better) {
+      deal = better
+      continue
+    }
+
+    site = unused.first_where(listed => listed.is_in_the_way) else break
+    stances = deal.stances_with(site.rank, :goes_back_for(site.classrooms[0]))
+    deal = deal_stranding_none(setup, stances, limits)
+  }
+
+  deal
 }
 
 // Deals again with each site's first call back. That may have it choose what another school needs,
@@ -176,4 +132,54 @@ fn try_each(setup: Setup, deal: Deal, unused: [Unused]) -> Deal? {
 
 fn improves_on(trial: Deal, deal: Deal) -> Bool {
   trial.waiting.size < deal.waiting.size and not trial.waiting.any(rank => deal.serves(rank))
+}
+
+// The stances that have each of the sites in turn go back for a low-power classroom, for as long as
+// the stock lasts.
+//
+// What a site frees can spare a grid school its last resort, which leaves that for the next site,
+// and so on. Looking ahead to that saves a deal for each. It only guesses what the school will
+// choose, and a wrong guess can cost it its classroom, so it's kept for searches that drag on.
+fn sweep(setup: Setup, deal: Deal, unused: [Unused], looks_ahead: Bool) -> Stances {
+  var stances = keeping_low_power(deal), left = copy deal.left
+  var may_swap = if looks_ahead { on_last_resort(setup, deal).reversed() } else { [] }
+  for site in unused {
+    offer = exchange(setup, deal, edit left, site.rank, is_low_power: true) else continue
+    stances[site.rank] = :goes_back_for(offer)
+    while may_swap.pop() is some(rank) {
+      if exchange(setup, deal, edit left, rank, is_low_power: false) is not none { break }
+    }
+  }
+
+  stances
+}
+
+// The stances that hold each yielding site to the low-power classroom that it was dealt, if any. It
+// would only swap that for what a sweep frees, and leave it unused in turn.
+fn keeping_low_power(deal: Deal) -> Stances {
+  var stances = copy deal.stances
+  for rank in deal.yielding_ranks() {
+    sent = deal.classrooms[rank]
+    if sent.is_low_power { stances[rank] = :goes_back_for(sent) }
+  }
+
+  stances
+}
+
+// The ranks of the grid schools that were dealt low-power computers, in order.
+fn on_last_resort(setup: Setup, deal: Deal) -> List<Int> {
+  deal.classrooms.keys().filter(rank => {
+    setup.applicant(rank).school.supply is :grid and deal.classrooms[rank].is_low_power
+  })
+}
+
+// Swaps the classroom that the school was dealt for the best one of this kind, in `left`. If there
+// would be none, it changes nothing.
+fn exchange(setup: Setup, deal: Deal, edit left: Stock, rank: Int, is_low_power: Bool) -> Offer? {
+  freed = left.with_returned(deal.classrooms[rank].picks())
+  offer =
+    try offers.best_offer(freed, setup.applicant(rank), shelf => shelf.is_low_power == is_low_power)
+  left = freed
+  left.take_out(offer.picks())
+  offer
 }
