@@ -126,12 +126,14 @@ fn model_of(request: Request, name: Str) -> Model {
 // Marks the computers that are saved for solar sites.
 pub fn Stock.save_for_solar(edit self, applicants: [Applicant]) {
   sites = applicants.filter(applicant => applicant.school.supply is :solar)
-  for shelf in @shelves {
-    if not shelf.is_low_power { continue }
-    for at in shelf.computers {
-      @lots.edit_value(lots => lots[at].is_saved = sites.any(site => site.may_have(lots[at])))
+  @lots.edit_value(lots => {
+    for shelf in @shelves {
+      if not shelf.is_low_power { continue }
+      for at in shelf.computers {
+        lots[at].is_saved = sites.any(site => site.may_have(lots[at]))
+      }
     }
-  }
+  })
 }
 
 // Records each lot's demand, and brings forward what the fewest schools could use, such as a gift
