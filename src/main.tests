@@ -1,7 +1,8 @@
 // These tests run the real main on a simulated machine.
 import server/scenarios { CommandResult, run_command }
 import ./plan { Plan }
-import ./request { Amount, Batch, Delivery, Model, Name, Positive, School }
+import ./request { Amount, Batch, Delivery, Name, Positive, School }
+import ./samples { asking, delivery, gift, request_for_gifts, request_with_serials, school }
 
 const example: [u8] = embed "../examples/request.json"
 const example_plan: [u8] = embed "../examples/plan.txt"
@@ -90,8 +91,8 @@ test "a second round adds to the record, and the site with no power left waits" 
     ("Hilltop", "City Library", "ThinkPad T440", ["T1", "T2", "T3", "T4"]),
     ("Hilltop", "Northbank", "ThinkPad T440", ["T5"]),
   ]
-  for (school, donor, model, serials) in entries {
-    third.delivered.push(Delivery { school, round: 2, donor, model, serials })
+  for (name, donor, model, serials) in entries {
+    third.delivered.push(Delivery { school: name, round: 2, donor, model, serials })
   }
 
   with_tool(() => {
@@ -152,45 +153,12 @@ test "--next keeps the policy, the record and the schools' order if nothing ship
   })
 }
 
-fn asking(name: Str, class_size: Positive, has: Amount, extra_spares: Amount?) -> School {
-  School {
-    name,
-    region: "North",
-    pupils: 200,
-    class_size,
-    working_computers: has,
-    supply: :grid,
-    available_watts: 5000,
-    extra_spares,
-  }
-}
-
-fn gift(count: Int, model: Str = "T440", prefix: Str = "T", donor: Str = "Bank") -> Batch {
-  Batch { donor, model, serials: List.filled_by(count, at => "{prefix}{at + 1}") }
-}
-
-// A request in JSON, which lists just the models and donors of its inventory.
-fn input_for(schools: [School], inventory: [Batch]) -> Text {
-  var models: Map<Text, Model> = Map.of_pairs([
-    ("T440", Model { kind: :laptop, watts: 45 }),
-    ("E5450", Model { kind: :laptop, watts: 65 }),
-    ("Chromebook", Model { kind: :laptop, watts: 15 }),
-    ("Netbook", Model { kind: :laptop, watts: 15 }),
-    ("X230", Model { kind: :laptop, watts: 35 }),
-    ("OptiPlex", Model { kind: :desktop, watts: 90, connectors: [:vga] }),
-    ("E190", Model { kind: :monitor, watts: 25, connectors: [:vga] }),
-  ])
-  models.retain((name, _) => inventory.any(batch => batch.model == name))
-  donors = Map.of(inventory, batch => (batch.donor, List<request.Condition>()))
-  json.encode(Request { models, donors, inventory: copy inventory, schools: copy schools })
-}
-
-fn expect_plan(schools: [School], inventory: [Batch], plan: Str) {
-  expect output_for(input_for(schools, inventory), false) == "{plan}\n"
+fn expect_plan(request: Request, plan: Str) {
+  expect output_for(json.encode(request), false) == "{plan}\n"
 }
 
 test "extras count in a shipment's figures, and are packed with the rest" {
-  expect_plan([asking("Far Ridge", 8, 0, 2)], [gift(8)], """
+  expect_plan(request_for_gifts([asking(2, school("Far Ridge", class_size: 8))], [gift(8)]), """
     SHIPMENTS
     #1 Far Ridge: 4 seats and 3 spares, 315 W
       7 x T440 from Bank
@@ -205,25 +173,35 @@ test "extras count in a shipment's figures, and are packed with the rest" {
 }
 
 test "extras leave after every classroom, and by rank" {
-  expect_plan([asking("Hilltop", 4, 5, 2), asking("Far Ridge", 4, 0, 5)], [gift(8)], """
-    SHIPMENTS
-    #1 Far Ridge: 2 seats and 3 spares, 225 W
-      5 x T440 from Bank
-        T1, T2, T3, T7, T8
+  expect_plan(
+    request_for_gifts(
+      [asking(2, school("Hilltop", working_computers: 5)), asking(5, school("Far Ridge"))],
+      [gift(8)],
+    ),
+    """
+      SHIPMENTS
+      #1 Far Ridge: 2 seats and 3 spares, 225 W
+        5 x T440 from Bank
+          T1, T2, T3, T7, T8
 
-    #2 Hilltop: 2 seats and 1 spare, 135 W
-      3 x T440 from Bank
-        T4, T5, T6
+      #2 Hilltop: 2 seats and 1 spare, 135 W
+        3 x T440 from Bank
+          T4, T5, T6
 
-    WAITING: none
+      WAITING: none
 
-    STILL IN STOCK: none
-    """)
+      STILL IN STOCK: none
+      """,
+  )
 }
 
 test "a waiting school needs no extras, and lacks what others' extras took" {
-  waiting = School { ..asking("Market Road", 8, 5, 4), waiting_credit: 1 }
-  expect_plan([asking("Far Ridge", 4, 0, 1), waiting], [gift(6)], """
+  waiting = School {
+    ..asking(4, school("Market Road", class_size: 8, working_computers: 5)),
+    waiting_credit: 1,
+  }
+
+  expect_plan(request_for_gifts([asking(1, school("Far Ridge")), waiting], [gift(6)]), """
     SHIPMENTS
     #1 Far Ridge: 2 seats and 2 spares, 180 W
       4 x T440 from Bank
@@ -239,27 +217,30 @@ test "a waiting school needs no extras, and lacks what others' extras took" {
 }
 
 test "saved computers are extras only for a solar site" {
-  site = School { ..asking("Lakeside", 4, 5, 1), supply: :solar }
-  expect_plan([asking("Hilltop", 4, 0, 2), site], [gift(9, "Chromebook", "C")], """
-    SHIPMENTS
-    #1 Hilltop: 2 seats and 1 spare, 45 W
-      3 x Chromebook from Bank
-        C4, C5, C6
+  site = School { ..asking(1, school("Lakeside", working_computers: 5)), supply: :solar }
+  expect_plan(
+    request_for_gifts([asking(2, school("Hilltop")), site], [gift(9, "Chromebook", "C")]),
+    """
+      SHIPMENTS
+      #1 Hilltop: 2 seats and 1 spare, 45 W
+        3 x Chromebook from Bank
+          C4, C5, C6
 
-    #2 Lakeside: 2 seats and 2 spares, 60 W
-      4 x Chromebook from Bank
-        C1, C2, C3, C7
+      #2 Lakeside: 2 seats and 2 spares, 60 W
+        4 x Chromebook from Bank
+          C1, C2, C3, C7
 
-    WAITING: none
+      WAITING: none
 
-    STILL IN STOCK
-      2 x Chromebook from Bank
-    """)
+      STILL IN STOCK
+        2 x Chromebook from Bank
+      """,
+  )
 }
 
 test "extras may be from another donor, but not of another model" {
   inventory = [gift(3), gift(1, "T440", "U", "Firm"), gift(2, "E5450", "E")]
-  expect_plan([asking("Far Ridge", 4, 0, 3)], inventory, """
+  expect_plan(request_for_gifts([asking(3, school("Far Ridge"))], inventory), """
     SHIPMENTS
     #1 Far Ridge: 2 seats and 2 spares, 180 W
       3 x T440 from Bank
@@ -275,8 +256,10 @@ test "extras may be from another donor, but not of another model" {
 }
 
 test "in JSON, an extra desktop and its monitor come last" with scenarios {
-  input =
-    input_for([asking("Far Ridge", 2, 0, 3)], [gift(5, "OptiPlex", "D"), gift(3, "E190", "M")])
+  request = request_for_gifts(
+    [asking(3, school("Far Ridge", class_size: 2))],
+    [gift(5, "OptiPlex", "D"), gift(3, "E190", "M")],
+  )
   plan = """
     \{"shipments": [\{"school": "Far Ridge", "rank": 1, "seats": 1, "spares": 2, "watts": 345,
        "computers": [
@@ -291,15 +274,16 @@ test "in JSON, an extra desktop and its monitor come last" with scenarios {
      "unshipped": [\{"donor": "Bank", "model": "OptiPlex", "serials": ["D4", "D5"]}]}
     """
   with_tool(() => {
-    expect run_command("--json", input: input) == CommandResult { stdout: laid_out(plan) }
+    expect run_command("--json", input: json.encode(request))
+      == CommandResult { stdout: laid_out(plan) }
   })
 }
 
 test "--next records extras as spares, and keeps extra_spares as given" with scenarios {
   schools = [
-    asking("Far Ridge", 4, 0, 2),
-    asking("Hilltop", 8, 5, 0),
-    asking("Market Road", 8, 10, none),
+    asking(2, school("Far Ridge")),
+    asking(0, school("Hilltop", class_size: 8, working_computers: 5)),
+    school("Market Road", class_size: 8, working_computers: 10),
   ]
   next = """
     \{"round": 2, "policy": \{"pupils_per_seat": 2, "seats_per_spare": 10, "low_power_watts": 30},
@@ -307,19 +291,19 @@ test "--next records extras as spares, and keeps extra_spares as given" with sce
      "donors": \{"Bank": []},
      "inventory": [\{"donor": "Bank", "model": "T440", "serials": ["T6"]}],
      "schools": [
-       \{"name": "Far Ridge", "region": "North", "tags": [], "pupils": 200, "class_size": 4,
+       \{"name": "Far Ridge", "region": "South", "tags": [], "pupils": 100, "class_size": 4,
         "working_computers": 2, "supply": "grid", "available_watts": 4775, "waiting_credit": 0,
         "extra_spares": 2},
-       \{"name": "Hilltop", "region": "North", "tags": [], "pupils": 200, "class_size": 8,
+       \{"name": "Hilltop", "region": "South", "tags": [], "pupils": 100, "class_size": 8,
         "working_computers": 5, "supply": "grid", "available_watts": 5000, "waiting_credit": 1,
         "extra_spares": 0},
-       \{"name": "Market Road", "region": "North", "tags": [], "pupils": 200, "class_size": 8,
+       \{"name": "Market Road", "region": "South", "tags": [], "pupils": 100, "class_size": 8,
         "working_computers": 10, "supply": "grid", "available_watts": 5000, "waiting_credit": 1}],
      "delivered": [\{"school": "Far Ridge", "round": 1, "donor": "Bank", "model": "T440",
        "serials": ["T1", "T2", "T3", "T4", "T5"]}]}
     """
   with_tool(() => {
-    expect run_command("--next", input: input_for(schools, [gift(6)]))
+    expect run_command("--next", input: json.encode(request_for_gifts(schools, [gift(6)])))
       == CommandResult { stdout: laid_out(next) }
   })
 }
@@ -328,16 +312,15 @@ test "--next records extras as spares, and keeps extra_spares as given" with sce
 fn four_schools(class_sizes: [Positive], watts: Amount) -> List<School> {
   names = ["Ash", "Birch", "Cedar", "Dale"]
   List.filled_by(4, at => School {
-    ..asking(names[at], class_sizes[at], 1, none),
+    ..school(names[at], watts, class_sizes[at], working_computers: 1),
     pupils: 400 - 100 * at,
     supply: if at < 3 { :solar } else { :grid },
-    available_watts: watts,
   })
 }
 
 test "a site takes its low-power classroom if that lets the others move up and serves them all" {
   inventory = [gift(7, "Netbook", "N"), gift(3), gift(4, "X230", "X")]
-  expect_plan(four_schools([2, 4, 8, 6], 500), inventory, """
+  expect_plan(request_for_gifts(four_schools([2, 4, 8, 6], 500), inventory), """
     SHIPMENTS
     #1 Ash: 1 seat and 1 spare, 30 W
       2 x Netbook from Bank
@@ -369,7 +352,7 @@ test "it does at real class sizes too" {
       serials: List.filled_by(count, at => "{prefix}{(at + 1).zero_pad(2)}"),
     }
   )
-  expect_plan(four_schools([20, 30, 50, 40], 2000), inventory, """
+  expect_plan(request_for_gifts(four_schools([20, 30, 50, 40], 2000), inventory), """
     SHIPMENTS
     #1 Ash: 10 seats and 1 spare, 165 W
       11 x Netbook from Bank
@@ -418,46 +401,6 @@ test "a mistake in the request is named, and nothing is planned" with scenarios 
   })
 }
 
-fn with_record(serials: Str, record: Str) -> Text {
-  """
-    \{"round": 5, "models": \{"T440": \{"kind": "laptop", "watts": 45}}, "donors": \{"Bank": []},
-     "inventory": [\{"donor": "Bank", "model": "T440", "serials": [{serials}]}],
-     "schools": [\{"name": "Hilltop", "region": "North", "pupils": 80, "class_size": 4,
-       "working_computers": 0, "supply": "grid", "available_watts": 500}],
-     "delivered": [\{"school": "Lakeside", "round": 2, "donor": "City Library",
-       "model": "Chromebook 11", "serials": ["C1", "C2"]}{record}]}
-    """
-}
-
-test "a serial number that has gone, or went twice, is refused whatever the options"
-    with scenarios {
-  options = each("", "--json", "--next")
-  again = `, {"school": "Hilltop", "round": 3, "donor": "City Library", "model": "Chromebook 11", `
-    + `"serials": ["C3", "c2 "]}`
-  (input, message) = each(
-    (with_record(`"T1", "c1", "T3"`, ""), `the serial number "c1" went to Lakeside in round 2`),
-    (with_record("", again), `the serial number "c2 " is listed twice`),
-  )
-  with_tool(() => {
-    expect run_command(options, input: input)
-      == CommandResult { exit_code: 1, stderr: "classrooms: {message}\n" }
-  })
-}
-
-fn stocked_with(serials: [Name]) -> Request {
-  Request {
-    models: Map.of_pairs([("T440", Model { kind: :laptop, watts: 45 })]),
-    donors: Map.of_pairs([("Bank", List<request.Condition>())]),
-    inventory: [Batch { donor: "Bank", model: "T440", serials: copy serials }],
-    schools: [asking("Hilltop", 2, 0, none)],
-  }
-}
-
-fn after_sending(gone: Name, in_stock: [Name]) -> Request {
-  entry = Delivery { school: "Lakeside", round: 1, donor: "Bank", model: "T440", serials: [gone] }
-  Request { ..stocked_with(in_stock), round: 2, delivered: [entry] }
-}
-
 fn expect_refusal(request: Request, message: Str) {
   with_tool(() => {
     for options in ["", "--json", "--next"] {
@@ -467,35 +410,45 @@ fn expect_refusal(request: Request, message: Str) {
   })
 }
 
+test "a serial number that has gone, or went twice, is refused whatever the options"
+    with scenarios {
+  gone = delivery("Lakeside", 2, ["C1", "C2"])
+  expect_refusal(
+    request_with_serials(["T1", "c1", "T3"], [gone]),
+    `the serial number "c1" went to Lakeside in round 2`,
+  )
+  expect_refusal(
+    request_with_serials([], [gone, delivery("Hilltop", 3, ["C3", "c2 "])]),
+    `the serial number "c2 " is listed twice`,
+  )
+}
+
 test "a machine that has gone is refused with another space, dash or width" with scenarios {
   again = each("AB- 1", "AB\u{2011}1", "AB\u{2013}1", "\u{ff21}B-1")
   expect_refusal(
-    after_sending("AB-1", [again, "Z9"]),
+    request_with_serials([again, "Z9"], [delivery("Lakeside", 1, ["AB-1"])]),
     "the serial number \"{again}\" went to Lakeside in round 1",
   )
 }
 
 test "so is one that's in stock under two such spellings" with scenarios {
   expect_refusal(
-    stocked_with(["AB-1", "\u{ff21}B- 1"]),
+    request_with_serials(["AB-1", "\u{ff21}B- 1"]),
     "the serial number \"\u{ff21}B- 1\" is listed twice",
   )
 }
 
 test "a school that's listed again in Turkish capitals is refused" with scenarios {
   (first, again) = each(("Işık", "IŞIK"), ("İzmir", "izmir"))
-  schools = [asking(first, 2, 0, none), asking(again, 2, 0, none)]
-  expect_refusal(
-    Request { ..stocked_with(["T1", "T2", "T3", "T4"]), schools },
-    "the school \"{again}\" is listed twice",
-  )
+  schools = [school(first, class_size: 2), school(again, class_size: 2)]
+  expect_refusal(request_for_gifts(schools, [gift(4)]), "the school \"{again}\" is listed twice")
 }
 
 test "a pasted list of serial numbers is refused, in stock or in the record" with scenarios {
   (request, pasted) = each(
-    (stocked_with(["A1", "A2", "A3", "A1, A2, A3"]), "A1, A2, A3"),
-    (stocked_with(["A1\u{ff0c}A2"]), "A1\u{ff0c}A2"),
-    (after_sending("A1,A2", ["A1", "A2"]), "A1,A2"),
+    (request_with_serials(["A1", "A2", "A3", "A1, A2, A3"]), "A1, A2, A3"),
+    (request_with_serials(["A1\u{ff0c}A2"]), "A1\u{ff0c}A2"),
+    (request_with_serials(["A1", "A2"], [delivery("Lakeside", 1, ["A1,A2"])]), "A1,A2"),
   )
   expect_refusal(request, "the serial number \"{pasted}\" has a comma, so it may be a pasted list")
 }
@@ -503,7 +456,7 @@ test "a pasted list of serial numbers is refused, in stock or in the record" wit
 test "hyphens and O for 0 still tell machines apart, and all is printed and ordered as typed" {
   serials: List<Name> = ["O1", "C 7", "B111", "B11-1", "B1-11", "AB\u{2013}2", "01"]
   inventory = [Batch { donor: "Bank", model: "T440", serials }]
-  expect_plan([asking("St Mary, Hilltop", 12, 0, none)], inventory, """
+  expect_plan(request_for_gifts([school("St Mary, Hilltop", class_size: 12)], inventory), """
     SHIPMENTS
     #1 St Mary, Hilltop: 6 seats and 1 spare, 315 W
       7 x T440 from Bank

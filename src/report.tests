@@ -1,6 +1,6 @@
 import ./classrooms { allocate }
-import ./request { Batch, Model, Policy, Request, School }
-import ./samples { batch, request_for, school }
+import ./request { Policy, Request, School }
+import ./samples { batch, gift, request_for, request_for_gifts, school }
 
 test "a report has packing lists, the waiting list and what's left" {
   schools = [school("a", class_size: 12), school("b", 330), school("c", 0, 2)]
@@ -37,18 +37,11 @@ test "an overdue school is marked, served or waiting" {
     ("Dale", 300, 10, 500, 3),
     ("Elm", 100, 20, 100, 9),
   ]
-  request = Request {
-    policy: Policy { overdue_at: 3 },
-    models: Map.of_pairs([("T440", Model { kind: :laptop, watts: 45 })]),
-    donors: Map.of_pairs([("Bank", [])]),
-    inventory: [
-      Batch { donor: "Bank", model: "T440", serials: List.filled_by(6, at => "T{at + 1}") },
-    ],
-    schools: figures.map(((name, pupils, working_computers, watts, waiting_credit)) => {
-      School { ..school(name, watts), pupils, working_computers, waiting_credit }
-    }),
-  }
+  schools = figures.map(((name, pupils, working_computers, watts, waiting_credit)) => {
+    School { ..school(name, watts), pupils, working_computers, waiting_credit }
+  })
 
+  request = Request { ..request_for_gifts(schools, [gift(6)]), policy: Policy { overdue_at: 3 } }
   expect render(allocate(request)) == """
     SHIPMENTS
     #2 Cedar (overdue): 2 seats and 1 spare, 135 W

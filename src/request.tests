@@ -1,6 +1,6 @@
 import random
 import unicode
-import ./samples { batch, delivery, request_for, school }
+import ./samples { batch, delivery, request_for, request_with_serials, school }
 
 const small = """
   \{
@@ -193,42 +193,40 @@ test "two spellings are refused as a repeat just when they count as the same" (s
   first = typed(edit rng, rows)
   again = typed(edit rng, other_rows)
   for request in [
-    with_record([], [first, again]),
-    with_record([delivery("Hill", 1, [first])], [again]),
-    with_record([delivery("Hill", 1, [first]), delivery("Lake", 2, [again])], []),
+    request_with_serials([first, again]),
+    request_with_serials([again], [delivery("Hill", 1, [first])]),
+    request_with_serials([], [delivery("Hill", 1, [first]), delivery("Lake", 2, [again])]),
     request_for([school(first), school(again)], []),
   ] {
     expect is_refused(request) == (rows == other_rows)
   }
 }
 
-fn with_record(record: [Delivery], in_stock: [Name]) -> Request {
-  inventory = [batch(2, "led"), Batch { donor: "open", model: "laptop", serials: copy in_stock }]
-  Request { ..request_for([], inventory), delivered: copy record }
-}
-
 test "a serial number that has gone is refused, as it's spelled in the inventory" {
   record = [delivery("Hill", 1, ["A"]), delivery("Lake", 9, ["B", "SN 1"]), delivery("Elm", 2, [])]
   again = each("SN 1", " sn 1", "\u{feff}SN\u{a0}1", "SN1")
-  expect with_record(record, ["SN-1", again]).validate() fails :already_delivered(again, "Lake", 9)
-  expect with_record(record, ["SN-1"]).validate() succeeds
+  restocked = request_with_serials(["SN-1", again], record)
+  expect restocked.validate() fails :already_delivered(again, "Lake", 9)
+  expect request_with_serials(["SN-1"], record).validate() succeeds
 }
 
 test "a serial number can't be in the record twice, in one entry or in two" {
   again = each("SN 1", "sn 1 ", "SN 1\u{200b}")
   in_one = [delivery("Hill", 1, ["SN 1", again])]
   in_two = [delivery("Hill", 1, ["SN 1"]), delivery("Lake", 2, [again])]
-  expect with_record(in_one, []).validate() fails :repeated_serial(again)
-  expect with_record(in_two, []).validate() fails :repeated_serial(again)
+  expect request_with_serials([], in_one).validate() fails :repeated_serial(again)
+  expect request_with_serials([], in_two).validate() fails :repeated_serial(again)
 }
 
 test "a serial number can't have a comma, but any other name can" {
   pasted = each("A1, A2", ",", "A1\u{ff0c}")
-  expect with_record([], ["A1", pasted]).validate() fails :comma_in_serial(pasted)
-  expect with_record([delivery("Hill", 1, [pasted])], []).validate() fails :comma_in_serial(pasted)
+  expect request_with_serials(["A1", pasted]).validate() fails :comma_in_serial(pasted)
+  recorded = request_with_serials([], [delivery("Hill", 1, [pasted])])
+  expect recorded.validate() fails :comma_in_serial(pasted)
 
   entry = Delivery { school: pasted, round: 1, donor: pasted, model: pasted, serials: ["A1"] }
-  expect Request { ..with_record([entry], []), schools: [school(pasted)] }.validate() succeeds
+  named = Request { ..request_with_serials([], [entry]), schools: [school(pasted)] }
+  expect named.validate() succeeds
 }
 
 test "rounds count from 1, and a serial number in the record can't be blank" {
