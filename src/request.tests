@@ -56,19 +56,12 @@ test "a serial number or a school can't be listed twice, however it's typed" {
 }
 
 test "an accent counts, but how it was typed doesn't" {
-  expect request_for([school("École"), school("Ecole")], []).validate() succeeds
-
-  in_two_parts = "E\u{301}cole"
-  expect request_for([school("École"), school(in_two_parts)], []).validate() fails :repeated_school(
-    _
-  )
+  expect not count_as_one("École", "Ecole")
+  expect count_as_one("École", "E\u{301}cole")
 }
 
 test "a character that can't be seen doesn't make a second machine, or a second school" {
-  again = each("\u{feff}SN 1", "SN 1\u{200b}", "SN\u{a0}1", "SN  1")
-  inventory = [Batch { donor: "open", model: "laptop", serials: ["SN 1", again] }]
-  expect request_for([], inventory).validate() fails :repeated_serial(again)
-  expect request_for([school("SN 1"), school(again)], []).validate() fails :repeated_school(again)
+  expect count_as_one("SN 1", each("\u{feff}SN 1", "SN 1\u{200b}", "SN\u{a0}1", "SN  1"))
 }
 
 test "nor does it make a serial number by itself" {
@@ -85,36 +78,47 @@ fn chars_with(property: Str) -> List<Char> {
   chars
 }
 
-fn are_one_machine(first: Str, second: Str) -> Bool {
-  inventory = [Batch { donor: "open", model: "laptop", serials: [first, second] }]
-  request_for([], inventory).validate() catch :repeated_serial(_) { return true }
-  false
+// Lists the two in each place where repeats are looked for. All have to refuse the second, or else
+// all accept it. A serial number can't have a comma, so one with a comma is only tried as a school.
+fn count_as_one(first: Str, again: Str) -> Bool {
+  var places: List<(Request, Mistake)> = [
+    (request_for([school(first), school(again)], []), :repeated_school(again)),
+  ]
+  if not again.contains(",") and not again.contains("\u{ff0c}") {
+    gone = delivery("Hill", 1, [first])
+    places.extend([
+      (request_with_serials([first, again]), :repeated_serial(again)),
+      (request_with_serials([again], [gone]), :already_delivered(again, "Hill", 1)),
+      (request_with_serials([], [gone, delivery("Lake", 2, [again])]), :repeated_serial(again)),
+    ])
+  }
+
+  are_one = spelling.key(first) == spelling.key(again)
+  for (request, mistake) in places {
+    if are_one {
+      expect request.validate() fails mistake
+    } else {
+      expect request.validate() succeeds
+    }
+  }
+
+  are_one
 }
 
 test "nothing that's invisible, and no kind of space, tells two serial numbers apart" {
   spaces = chars_with("White_Space")
   for space in spaces {
-    expect are_one_machine("SN 1", "{space}SN{space}{space}1{space}")
-    expect are_one_machine("SN1", "S{space}N1")
+    expect count_as_one("SN 1", "{space}SN{space}{space}1{space}")
+    expect count_as_one("SN1", "S{space}N1")
   }
 
   for unseen in chars_with("Default_Ignorable_Code_Point") + chars_with("Control") {
     if spaces.has(unseen) { continue }
     expect Name.of(" {unseen}") is none
     for (before, after) in [("", " SÉ 1"), ("SE", "\u{301} 1"), ("SÉ ", " 1"), ("SÉ 1", "")] {
-      expect are_one_machine("SÉ 1", "{before}{unseen}{after}")
+      expect count_as_one("SÉ 1", "{before}{unseen}{after}")
     }
   }
-}
-
-// A comma can only be tried in a school's name. Anything else is tried in a serial number too.
-fn count_as_one(first: Str, second: Str) -> Bool {
-  are_one_school = is_refused(request_for([school(first), school(second)], []))
-  if not second.contains(",") and not second.contains("\u{ff0c}") {
-    expect are_one_machine(first, second) == are_one_school
-  }
-
-  are_one_school
 }
 
 test "any letter, digit or sign does" {
@@ -130,7 +134,7 @@ fn chars_from(first: Int, last: Int) -> List<Char> {
 test "no character differs from itself in another case" {
   for char in chars_with("Cased") {
     for other in [unicode.upper_char(char), unicode.lower_char(char), unicode.title_char(char)] {
-      expect are_one_machine("S{char}1", "S{other}1")
+      expect count_as_one("S{char}1", "S{other}1")
     }
   }
 }
@@ -179,27 +183,13 @@ fn typed(edit rng: random.Rng, rows: [Int]) -> Text {
   text
 }
 
-fn is_refused(request: Request) -> Bool {
-  request.validate() catch _ { return true }
-  false
-}
-
 test "two spellings are refused as a repeat just when they count as the same" (seed: u32) {
   var rng = random.new(seed)
   rows = List.filled_by(rng.between(1, 5), _ => rng.below(spellings.size))
   var other_rows = copy rows
   if rng.chance(0.5) { other_rows[rng.below(rows.size)] = rng.below(spellings.size) }
 
-  first = typed(edit rng, rows)
-  again = typed(edit rng, other_rows)
-  for request in [
-    request_with_serials([first, again]),
-    request_with_serials([again], [delivery("Hill", 1, [first])]),
-    request_with_serials([], [delivery("Hill", 1, [first]), delivery("Lake", 2, [again])]),
-    request_for([school(first), school(again)], []),
-  ] {
-    expect is_refused(request) == (rows == other_rows)
-  }
+  expect count_as_one(typed(edit rng, rows), typed(edit rng, other_rows)) == (rows == other_rows)
 }
 
 test "a serial number that has gone is refused, as it's spelled in the inventory" {
