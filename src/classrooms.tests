@@ -1,23 +1,9 @@
 import random
+import ./outcomes { outcome }
 import ./plain
-import ./request { Batch, Policy, School }
+import ./request { Policy, School }
 import ./rounds { Rounds }
-import ./samples { asking, batch, request_for, school, solar }
-
-// Sums up a plan as "a: 3 open-tower, 3 open-lcd; b waits".
-fn outcome(schools: [School], inventory: [Batch], policy: Policy = Policy {}) -> Text {
-  plan = allocate(Request { ..request_for(schools, inventory), policy })
-  sent = plan.shipments.map(shipment => {
-    var counts = Map<Text, Int>()
-    for item in shipment.computers + shipment.monitors {
-      counts.increment("{item.donor}-{item.model}")
-    }
-
-    "{shipment.school}: {counts.map((lot, count) => "{count} {lot}").join(", ")}"
-  })
-
-  (sent + plan.waiting.map(entry => "{entry.school} waits")).join("; ")
-}
+import ./samples { batch, request_for, school, solar }
 
 expect outcome([], []) == ""
 expect outcome([school("a")], []) == "a waits"
@@ -248,68 +234,6 @@ test "a site yields for an overdue one, though a needier site then has to wait" 
   inventory = [batch(5, "netbook"), batch(3, "laptop")]
   expect outcome(schools, inventory) == "a: 3 open-netbook; c: 2 open-netbook; b waits"
   expect outcome(schools, inventory, after_three) == "a: 3 open-laptop; b: 4 open-netbook; c waits"
-}
-
-test "a school gets the extras that it asks for, or as many as there are" {
-  (asked, sent) = each((0, 3), (1, 4), (3, 6), (1_000_000_000, 6))
-  expect outcome([asking(asked, school("a"))], [batch(6, "laptop"), batch(2, "netbook")])
-    == "a: {sent} open-laptop"
-}
-
-test "extras wait for every classroom, and then go by rank, even ahead of a solar site's" {
-  expect outcome([asking(3, school("a")), asking(3, school("b"))], [batch(7, "laptop")])
-    == "a: 4 open-laptop; b: 3 open-laptop"
-  expect outcome(
-    [asking(1, school("a")), asking(1, solar("b", 500))],
-    [batch(4, "tower"), batch(4, "mini"), batch(7, "led")],
-  ) == "a: 4 open-tower, 4 open-led; b: 3 open-mini, 3 open-led"
-}
-
-test "asking for extras doesn't change which model a classroom is made of" {
-  expect outcome([asking(2, school("a"))], [batch(3, "laptop"), batch(5, "netbook")])
-    == "a: 3 open-laptop"
-}
-
-test "extras keep to donors' conditions, and a desktop needs a monitor that fits" {
-  remote = [asking(2, school("a"))]
-  expect outcome(remote, [batch(4, "laptop"), batch(1, "laptop", "northern")]) == "a: 4 open-laptop"
-  expect outcome(remote, [batch(5, "mini"), batch(4, "led"), batch(1, "led", "northern")])
-    == "a: 4 open-mini, 4 open-led"
-  expect outcome(remote, [batch(5, "mini"), batch(3, "led"), batch(2, "lcd")])
-    == "a: 3 open-mini, 3 open-led"
-}
-
-test "a school's extras are the gift that only it may have, which leaves the open one" {
-  north = asking(1, School { ..school("a"), region: "North" })
-  expect outcome(
-    [north, asking(1, school("b"))],
-    [batch(4, "laptop"), batch(4, "laptop", "northern")],
-  ) == "a: 4 northern-laptop; b: 4 open-laptop"
-}
-
-test "extras stop at the power limit, to the watt" {
-  (watts, sent) = each((179, 3), (180, 4), (224, 4), (225, 5))
-  expect outcome([asking(9, school("a", watts))], [batch(9, "laptop")]) == "a: {sent} open-laptop"
-}
-
-test "extras have thriftier monitors where that allows more of them" {
-  (watts, sent) = each(
-    (619, "3 open-tower, 3 open-crt"),
-    (620, "4 open-tower, 3 open-crt, 1 open-led"),
-    (729, "4 open-tower, 4 open-crt"),
-    (730, "5 open-tower, 3 open-crt, 2 open-led"),
-    (900, "6 open-tower, 4 open-crt, 2 open-led"),
-  )
-  inventory = [batch(9, "tower"), batch(9, "crt"), batch(2, "led")]
-  expect outcome([asking(9, school("a", watts))], inventory) == "a: {sent}"
-}
-
-test "a grid school's extras are never what a solar site on the list may have" {
-  north = asking(9, School { ..school("a"), region: "North" })
-  inventory = [batch(7, "netbook"), batch(4, "netbook", "northern")]
-  expect outcome([north, solar("b")], inventory) == "a: 4 northern-netbook; b: 3 open-netbook"
-  expect outcome([north, solar("b", 0)], inventory) == "a: 4 northern-netbook; b waits"
-  expect outcome([north], inventory) == "a: 4 northern-netbook, 7 open-netbook"
 }
 
 // What would be shipped and left if just these sites gave up their first call.

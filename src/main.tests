@@ -1,5 +1,6 @@
 // These tests run the real main on a simulated machine.
 import server/scenarios { CommandResult, run_command }
+import ./outcomes { expect_plan }
 import ./plan { Plan }
 import ./request { Amount, Batch, Delivery, Name, Positive, School }
 import ./samples { asking, delivery, gift, request_for_gifts, request_with_serials, school }
@@ -151,108 +152,6 @@ test "--next keeps the policy, the record and the schools' order if nothing ship
   with_tool(() => {
     expect run_command("--next", input: input) == CommandResult { stdout: laid_out(next) }
   })
-}
-
-fn expect_plan(request: Request, plan: Str) {
-  expect output_for(json.encode(request), false) == "{plan}\n"
-}
-
-test "extras count in a shipment's figures, and are packed with the rest" {
-  expect_plan(request_for_gifts([asking(2, school("Far Ridge", class_size: 8))], [gift(8)]), """
-    SHIPMENTS
-    #1 Far Ridge: 4 seats and 3 spares, 315 W
-      7 x T440 from Bank
-        T1, T2, T3, T4, T5, T6
-        T7
-
-    WAITING: none
-
-    STILL IN STOCK
-      1 x T440 from Bank
-    """)
-}
-
-test "extras leave after every classroom, and by rank" {
-  expect_plan(
-    request_for_gifts(
-      [asking(2, school("Hilltop", working_computers: 5)), asking(5, school("Far Ridge"))],
-      [gift(8)],
-    ),
-    """
-      SHIPMENTS
-      #1 Far Ridge: 2 seats and 3 spares, 225 W
-        5 x T440 from Bank
-          T1, T2, T3, T7, T8
-
-      #2 Hilltop: 2 seats and 1 spare, 135 W
-        3 x T440 from Bank
-          T4, T5, T6
-
-      WAITING: none
-
-      STILL IN STOCK: none
-      """,
-  )
-}
-
-test "a waiting school needs no extras, and lacks what others' extras took" {
-  waiting = School {
-    ..asking(4, school("Market Road", class_size: 8, working_computers: 5)),
-    waiting_credit: 1,
-  }
-
-  expect_plan(request_for_gifts([asking(1, school("Far Ridge")), waiting], [gift(6)]), """
-    SHIPMENTS
-    #1 Far Ridge: 2 seats and 2 spares, 180 W
-      4 x T440 from Bank
-        T1, T2, T3, T4
-
-    WAITING
-    #2 Market Road: needs 4 seats and 1 spare, waiting credit 1
-      lacks 3 computers, for a set of T440
-
-    STILL IN STOCK
-      2 x T440 from Bank
-    """)
-}
-
-test "saved computers are extras only for a solar site" {
-  site = School { ..asking(1, school("Lakeside", working_computers: 5)), supply: :solar }
-  expect_plan(
-    request_for_gifts([asking(2, school("Hilltop")), site], [gift(9, "Chromebook", "C")]),
-    """
-      SHIPMENTS
-      #1 Hilltop: 2 seats and 1 spare, 45 W
-        3 x Chromebook from Bank
-          C4, C5, C6
-
-      #2 Lakeside: 2 seats and 2 spares, 60 W
-        4 x Chromebook from Bank
-          C1, C2, C3, C7
-
-      WAITING: none
-
-      STILL IN STOCK
-        2 x Chromebook from Bank
-      """,
-  )
-}
-
-test "extras may be from another donor, but not of another model" {
-  inventory = [gift(3), gift(1, "T440", "U", "Firm"), gift(2, "E5450", "E")]
-  expect_plan(request_for_gifts([asking(3, school("Far Ridge"))], inventory), """
-    SHIPMENTS
-    #1 Far Ridge: 2 seats and 2 spares, 180 W
-      3 x T440 from Bank
-        T1, T2, T3
-      1 x T440 from Firm
-        U1
-
-    WAITING: none
-
-    STILL IN STOCK
-      2 x E5450 from Bank
-    """)
 }
 
 test "in JSON, an extra desktop and its monitor come last" with scenarios {
