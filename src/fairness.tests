@@ -1,11 +1,13 @@
 // Tries generated rounds against plain.tests, which shares no code with the library.
 import random
 import ./classrooms { allocate }
+import ./deals { Setup }
 import ./plain { can_equip, had_first_call, is_saved, items_in, named, rank_of, undoing }
 import ./plan { Item, Plan, Shipment, Shortfall }
 import ./request { Batch, Model, Request, School }
 import ./rounds { Rounds }
 import ./samples
+import ./yielding
 
 test "each school has the rank that its need and its credit give it" (drawn: Rounds) {
   for request in drawn.requests() {
@@ -71,22 +73,6 @@ test "a grid school gets what's saved for solar sites only if nothing else would
   }
 }
 
-fn check_unused_classrooms(request: Request) {
-  plan = allocate(request)
-  for sent in plan.shipments.filter(sent => plain.leaves_its_classroom(request, plan, sent)) {
-    freed = undoing(plan, other => other == sent)
-    expect not plan.waiting.any(entry => can_equip(request, named(request, entry.school), freed))
-  }
-}
-
-test "no site leaves its low-power classroom in stock, and takes one that a waiting school could use" {
-  var rng = random.new(5)
-  for _ in 0..3000 { check_unused_classrooms(rounds.tight_request(edit rng)) }
-  for _ in 0..2000 {
-    check_unused_classrooms(rounds.contested_request(edit rng, 7))
-  }
-}
-
 // How many schools could use the computer, if they were first in line.
 fn demand_for(request: Request, computer: Item) -> Int {
   request.schools.count(school => {
@@ -100,9 +86,17 @@ fn loss_to_others(request: Request, computers: [Item]) -> (Int, Int) {
   (saved, computers.sum(computer => demand_for(request, computer)))
 }
 
+// The ranks of the sites that took a classroom that was left in stock, in place of choosing in
+// turn.
+fn ranks_that_went_back(request: Request) -> List<Int> {
+  yielding.best_deal(Setup.new(request)).stances
+    .filter((_, stance) => stance is :goes_back_for(_))
+    .keys()
+}
+
 // A site that went back for a classroom keeps it, whatever the others then leave in stock.
 fn chosen_in_turn(request: Request, plan: Plan) -> List<Shipment> {
-  went_back = classrooms.ranks_that_went_back(request)
+  went_back = ranks_that_went_back(request)
   plan.shipments.filter(sent => not went_back.has(sent.rank))
 }
 

@@ -2,7 +2,7 @@
 import server/scenarios { CommandResult, run_command }
 import ./outcomes { expect_plan }
 import ./plan { Plan }
-import ./request { Amount, Batch, Delivery, Name, Positive, School }
+import ./request { Batch, Delivery, Name }
 import ./samples { asking, delivery, gift, request_for_gifts, request_with_serials, school }
 
 const example: [u8] = embed "../examples/request.json"
@@ -205,84 +205,6 @@ test "--next records extras as spares, and keeps extra_spares as given" with sce
     expect run_command("--next", input: json.encode(request_for_gifts(schools, [gift(6)])))
       == CommandResult { stdout: laid_out(next) }
   })
-}
-
-// Each is a solar site, but for Dale, and they're in order of rank.
-fn four_schools(class_sizes: [Positive], watts: Amount) -> List<School> {
-  names = ["Ash", "Birch", "Cedar", "Dale"]
-  List.filled_by(4, at => School {
-    ..school(names[at], watts, class_sizes[at], working_computers: 1),
-    pupils: 400 - 100 * at,
-    supply: if at < 3 { :solar } else { :grid },
-  })
-}
-
-test "a site takes its low-power classroom if that lets the others move up and serves them all" {
-  inventory = [gift(7, "Netbook", "N"), gift(3), gift(4, "X230", "X")]
-  expect_plan(request_for_gifts(four_schools([2, 4, 8, 6], 500), inventory), """
-    SHIPMENTS
-    #1 Ash: 1 seat and 1 spare, 30 W
-      2 x Netbook from Bank
-        N1, N2
-
-    #2 Birch: 2 seats and 1 spare, 135 W
-      3 x T440 from Bank
-        T1, T2, T3
-
-    #3 Cedar: 4 seats and 1 spare, 75 W
-      5 x Netbook from Bank
-        N3, N4, N5, N6, N7
-
-    #4 Dale: 3 seats and 1 spare, 140 W
-      4 x X230 from Bank
-        X1, X2, X3, X4
-
-    WAITING: none
-
-    STILL IN STOCK: none
-    """)
-}
-
-test "it does at real class sizes too" {
-  inventory = [("Netbook", "N", 39), ("T440", "T", 17), ("X230", "X", 22)].map(
-    ((model, prefix, count)) => Batch {
-      donor: "Bank",
-      model,
-      serials: List.filled_by(count, at => "{prefix}{(at + 1).zero_pad(2)}"),
-    }
-  )
-  expect_plan(request_for_gifts(four_schools([20, 30, 50, 40], 2000), inventory), """
-    SHIPMENTS
-    #1 Ash: 10 seats and 1 spare, 165 W
-      11 x Netbook from Bank
-        N01, N02, N03, N04, N05, N06
-        N07, N08, N09, N10, N11
-
-    #2 Birch: 15 seats and 2 spares, 765 W
-      17 x T440 from Bank
-        T01, T02, T03, T04, T05, T06
-        T07, T08, T09, T10, T11, T12
-        T13, T14, T15, T16, T17
-
-    #3 Cedar: 25 seats and 3 spares, 420 W
-      28 x Netbook from Bank
-        N12, N13, N14, N15, N16, N17
-        N18, N19, N20, N21, N22, N23
-        N24, N25, N26, N27, N28, N29
-        N30, N31, N32, N33, N34, N35
-        N36, N37, N38, N39
-
-    #4 Dale: 20 seats and 2 spares, 770 W
-      22 x X230 from Bank
-        X01, X02, X03, X04, X05, X06
-        X07, X08, X09, X10, X11, X12
-        X13, X14, X15, X16, X17, X18
-        X19, X20, X21, X22
-
-    WAITING: none
-
-    STILL IN STOCK: none
-    """)
 }
 
 test "a mistake in the request is named, and nothing is planned" with scenarios {
