@@ -3,30 +3,11 @@ import random
 import ./classrooms { allocate }
 import ./deals { Setup }
 import ./plain { can_equip, had_first_call, is_saved, items_in, named, rank_of, undoing }
-import ./plan { Item, Plan, Shipment, Shortfall }
-import ./request { Batch, Model, Request, School }
+import ./plan { Item, Plan, Shipment }
+import ./request { Batch, Request, School }
 import ./rounds { Rounds }
 import ./samples
 import ./yielding
-
-test "each school has the rank that its need and its credit give it" (drawn: Rounds) {
-  for request in drawn.requests() {
-    plan = allocate(request)
-    for sent in plan.shipments { expect sent.rank == rank_of(request, sent.school) }
-    for entry in plan.waiting { expect entry.rank == rank_of(request, entry.school) }
-  }
-}
-
-test "just the overdue schools are marked, whether they're served or not" (drawn: Rounds) {
-  for request in drawn.requests() {
-    plan = allocate(request)
-    marks = plan.shipments.map(sent => (sent.school, sent.is_overdue))
-      + plan.waiting.map(entry => (entry.school, entry.is_overdue))
-    for (name, is_marked) in marks {
-      expect is_marked == plain.is_overdue(request, named(request, name))
-    }
-  }
-}
 
 test "no school waits while its classroom is unused, or goes to less needy schools" (
   drawn: Rounds,
@@ -202,46 +183,5 @@ test "nor does the round's number, or the record of other machines" (drawn: Roun
   for request in drawn.requests() {
     delivered = request.schools.map(school => samples.delivery(school.name, 3, [school.name]))
     expect allocate(Request { ..request, round: 4, delivered }) == allocate(request)
-  }
-}
-
-fn is_enough(request: Request, school: School, plan: Plan, added: Shortfall) -> Bool {
-  var next = Request {
-    ..request,
-    schools: [School { ..school, available_watts: school.available_watts + added.watts }],
-    inventory: plan.unshipped + [samples.batch(added.computers, added.model)],
-  }
-
-  next.donors["open"] = []
-  if added.watts_per_monitor is some(watts) {
-    // With more connectors than the listed one, it could complete some other model's set.
-    desktop = request.models.get(added.model) else panic("a listed model")
-    next.models["new"] = Model { ..plain.missing_monitor(request, desktop), watts }
-    next.inventory.push(samples.batch(added.monitors, "new"))
-  }
-
-  allocate(next).waiting.is_empty()
-}
-
-fn a_little_less(lack: Shortfall) -> List<Shortfall> {
-  [
-    Shortfall { ..lack, computers: lack.computers - 1 },
-    Shortfall { ..lack, monitors: lack.monitors - 1 },
-    Shortfall { ..lack, watts: lack.watts - 1 },
-  ].filter(less => less.computers >= 0 and less.monitors >= 0 and less.watts >= 0)
-}
-
-test "what a school lacks would get it a classroom, and nothing less would" (drawn: Rounds) {
-  for request in drawn.with_and_without_extras() {
-    plan = allocate(request)
-    for entry in plan.waiting {
-      school = named(request, entry.school)
-      expect not entry.lacks.is_empty()
-      for lack in entry.lacks {
-        expect lack.computers + lack.monitors + lack.watts > 0
-        expect is_enough(request, school, plan, lack)
-        for less in a_little_less(lack) { expect not is_enough(request, school, plan, less) }
-      }
-    }
   }
 }

@@ -1,4 +1,7 @@
+import ./classrooms { allocate }
+import ./plain
 import ./request { Amount, Positive }
+import ./rounds { Rounds }
 import ./samples
 
 fn school(name: Str, pupils: Positive, working_computers: Amount, credit: Amount = 0) -> School {
@@ -54,3 +57,22 @@ test "overdue schools with the same credit and need go by pupils, and then by na
 }
 
 expect order([]) == ""
+
+test "each school has the rank that its need and its credit give it" (drawn: Rounds) {
+  for request in drawn.requests() {
+    plan = allocate(request)
+    for sent in plan.shipments { expect sent.rank == plain.rank_of(request, sent.school) }
+    for entry in plan.waiting { expect entry.rank == plain.rank_of(request, entry.school) }
+  }
+}
+
+test "just the overdue schools are marked, whether they're served or not" (drawn: Rounds) {
+  for request in drawn.requests() {
+    plan = allocate(request)
+    marks = plan.shipments.map(sent => (sent.school, sent.is_overdue))
+      + plan.waiting.map(entry => (entry.school, entry.is_overdue))
+    for (name, is_marked) in marks {
+      expect is_marked == plain.is_overdue(request, plain.named(request, name))
+    }
+  }
+}

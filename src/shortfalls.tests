@@ -1,6 +1,6 @@
 import ./classrooms
 import ./plain
-import ./plan { Item }
+import ./plan { Item, Plan }
 import ./request { Batch, Model, Policy, Request, School }
 import ./rounds { Rounds }
 import ./samples { batch, request_for, school }
@@ -124,6 +124,47 @@ test "the ways listed need the least extra power, and the fewest machines" (draw
       fewest = ways.map(machines_first).min()
       expect entry.lacks.size == if machines_first(entry.lacks[0]) == fewest { 1 } else { 2 }
       expect entry.lacks.last().map(machines_first) == fewest
+    }
+  }
+}
+
+fn is_enough(request: Request, waiting: School, plan: Plan, added: Shortfall) -> Bool {
+  var next = Request {
+    ..request,
+    schools: [School { ..waiting, available_watts: waiting.available_watts + added.watts }],
+    inventory: plan.unshipped + [batch(added.computers, added.model)],
+  }
+
+  next.donors["open"] = []
+  if added.watts_per_monitor is some(watts) {
+    // With more connectors than the listed one, it could complete some other model's set.
+    desktop = request.models.get(added.model) else panic("a listed model")
+    next.models["new"] = Model { ..plain.missing_monitor(request, desktop), watts }
+    next.inventory.push(batch(added.monitors, "new"))
+  }
+
+  classrooms.allocate(next).waiting.is_empty()
+}
+
+fn a_little_less(lack: Shortfall) -> List<Shortfall> {
+  [
+    Shortfall { ..lack, computers: lack.computers - 1 },
+    Shortfall { ..lack, monitors: lack.monitors - 1 },
+    Shortfall { ..lack, watts: lack.watts - 1 },
+  ].filter(less => less.computers >= 0 and less.monitors >= 0 and less.watts >= 0)
+}
+
+test "what a school lacks would get it a classroom, and nothing less would" (drawn: Rounds) {
+  for request in drawn.with_and_without_extras() {
+    plan = classrooms.allocate(request)
+    for entry in plan.waiting {
+      waiting = plain.named(request, entry.school)
+      expect not entry.lacks.is_empty()
+      for lack in entry.lacks {
+        expect lack.computers + lack.monitors + lack.watts > 0
+        expect is_enough(request, waiting, plan, lack)
+        for less in a_little_less(lack) { expect not is_enough(request, waiting, plan, less) }
+      }
     }
   }
 }
