@@ -4,9 +4,9 @@ import ./classrooms { allocate }
 import ./deals { Setup }
 import ./plain { can_equip, had_first_call, is_saved, items_in, named, rank_of, undoing }
 import ./plan { Item, Plan, Shipment }
-import ./request { Batch, Request, School }
+import ./request { Batch, Model, Request, School }
 import ./rounds { Rounds }
-import ./samples
+import ./samples { batch, solar }
 import ./yielding
 
 test "no school waits while its classroom is unused, or goes to less needy schools" (
@@ -67,42 +67,37 @@ fn loss_to_others(request: Request, computers: [Item]) -> (Int, Int) {
   (saved, computers.sum(computer => demand_for(request, computer)))
 }
 
-// The ranks of the sites that took a classroom that was left in stock, in place of choosing in
-// turn.
-fn ranks_that_went_back(request: Request) -> List<Int> {
-  yielding.best_deal(Setup.new(request)).stances
-    .filter((_, stance) => stance is :goes_back_for(_))
-    .keys()
+// A site that got the classroom that it went back for keeps it, whatever the others then leave in
+// stock. One that found it gone chose in turn, like any other school.
+fn chosen_in_turn(request: Request, plan: Plan) -> List<Shipment> {
+  deal = yielding.best_deal(Setup.new(request))
+  plan.shipments.filter(sent => {
+    deal.stances.get(sent.rank) != :goes_back_for(deal.classrooms[sent.rank])
+  })
 }
 
-// A site that went back for a classroom keeps it, whatever the others then leave in stock.
-fn chosen_in_turn(request: Request, plan: Plan) -> List<Shipment> {
-  went_back = ranks_that_went_back(request)
-  plan.shipments.filter(sent => not went_back.has(sent.rank))
+fn check_computers(request: Request) {
+  plan = allocate(request)
+  for sent in chosen_in_turn(request, plan) {
+    school = named(request, sent.school)
+    choices =
+      undoing(plan, other => other == sent).filter(item => plain.may_have(request, school, item))
+    for model in plain.usable_models(request, school, choices) {
+      instead = choices
+        .filter(item => item.model == model)
+        .map(item => (loss_to_others(request, [item]), item))
+        .sorted_by(pair => pair.0)
+        .first_items(sent.computers.size)
+        .map(pair => pair.1)
+      if had_first_call(request, sent) and not plain.is_low_power(request, instead[0]) { continue }
+
+      expect loss_to_others(request, sent.computers) <= loss_to_others(request, instead)
+    }
+  }
 }
 
 test "a school gets the computers that the fewest others could use" (drawn: Rounds) {
-  for request in drawn.requests() {
-    plan = allocate(request)
-    for sent in chosen_in_turn(request, plan) {
-      school = named(request, sent.school)
-      choices =
-        undoing(plan, other => other == sent).filter(item => plain.may_have(request, school, item))
-      for model in plain.usable_models(request, school, choices) {
-        instead = choices
-          .filter(item => item.model == model)
-          .map(item => (loss_to_others(request, [item]), item))
-          .sorted_by(pair => pair.0)
-          .first_items(sent.computers.size)
-          .map(pair => pair.1)
-        if had_first_call(request, sent) and not plain.is_low_power(request, instead[0]) {
-          continue
-        }
-
-        expect loss_to_others(request, sent.computers) <= loss_to_others(request, instead)
-      }
-    }
-  }
+  for request in drawn.requests() { check_computers(request) }
 }
 
 // True if it's a monitor for the model, and the school could run a whole classroom of the two.
@@ -155,6 +150,25 @@ test "a school takes monitors that more others could use only if no set as good 
   for _ in 0..1000 { check_monitors(rounds.contested_request(edit rng, 7)) }
 }
 
+// Few generated rounds have such a site.
+test "a site that went back for a classroom, but found it gone, chooses as any school does" {
+  sites = [solar("a", 900), solar("b", 900, 6), solar("c", 900, 6), solar("e", 900)]
+  var request = samples.request_for(sites + [samples.school("d", 900, 8)], [
+    batch(7, "mini"),
+    batch(7, "led"),
+    batch(7, "notebook"),
+    batch(5, "laptop"),
+  ])
+  request.models["notebook"] = Model { kind: :laptop, watts: 35 }
+
+  stances = yielding.best_deal(Setup.new(request)).stances
+  expect chosen_in_turn(request, allocate(request))
+    .any(sent => stances.get(sent.rank) is some(:goes_back_for(_)))
+
+  check_computers(request)
+  check_monitors(request)
+}
+
 test "every machine is either shipped or still listed" (drawn: Rounds) {
   for request in drawn.with_and_without_extras() {
     expect undoing(allocate(request), _ => true).sorted_by(item => item.serial[..])
@@ -164,7 +178,7 @@ test "every machine is either shipped or still listed" (drawn: Rounds) {
 
 test "the order of the request's lists makes no difference" (drawn: Rounds) {
   for request in drawn.with_and_without_extras() {
-    batches = request.inventory.map(batch => Batch { ..batch, serials: batch.serials.reversed() })
+    batches = request.inventory.map(gift => Batch { ..gift, serials: gift.serials.reversed() })
     backward = Request {
       ..request,
       models: Map.of_pairs(request.models.map((name, model) => (name, model)).reversed()),
