@@ -66,7 +66,7 @@ type Slip =
   | credit_lost
   | needs_overstated
 
-test "each slip is caught" {
+test "each slip in a shipment or in the waiting list is caught" {
   var plan = sound_plan()
   edit sent = plan.shipments[0]
   match each(Slip.all) {
@@ -111,7 +111,7 @@ test "an extra is caught unless the school asked for it" {
   expect passes(request, classrooms.allocate(generous)) == (asked == 2)
 }
 
-test "so is one that the school hasn't the power for" {
+test "an extra is caught if the school hasn't the power for it" {
   generous = request_for([samples.asking(2, school("a", 225))], [batch(9, "laptop")])
   var request = copy generous
   request.schools[0].available_watts = 224
@@ -185,7 +185,7 @@ fn passing_over(request: Request, at: Int) -> Plan {
   classrooms.allocate(without)
 }
 
-test "a school can't be left waiting while its classroom is unused, or goes to a less needy one" {
+test "a school can't be left waiting while its classroom is unused, or goes to one of lower rank" {
   schools = [school("a"), school("b")]
   request = request_for(schools[..each(1, 2)], [batch(3, "laptop")])
   expect not passes(request, passing_over(request, 0))
@@ -200,7 +200,7 @@ test "a solar site's first call is enforced, and excuses only low-power computer
   expect not passes(hungry, passing_over(hungry, 0)) and passes(hungry, passing_over(hungry, 1))
 }
 
-test "nor can a school wait while its classroom, or just its monitors, go to others as extras" {
+test "a school can't be left waiting while its classroom, or just its monitors, go as extras" {
   schools = [samples.asking(2, school("a")), school("b")]
   inventory: List<Batch> =
     each([batch(6, "laptop")], [batch(5, "tower"), batch(3, "mini"), batch(6, "led")])

@@ -146,7 +146,7 @@ test "over a run, no machine is lost or sent twice, no supply overdrawn and no c
   for request in drawn.with_and_without_extras() { _ = check_run(edit rng, request) }
 }
 
-test "the same holds where schools are often served again" {
+test "where schools are often served again, no machine or credit is lost, or supply overdrawn" {
   var rng = random.new(4), repeats = 0
   for _ in 0..300 {
     first = rounds.contested_request(edit rng, 12)

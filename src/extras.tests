@@ -212,7 +212,7 @@ test "extras change no classroom, and each school in turn gets as many as it can
   for request in drawn.with_and_without_extras() { _ = check_extras(request) }
 }
 
-test "the same holds where sites compete, and the stock or the power often runs out" {
+test "where stock or power often runs out, extras change no classroom, and are as many as can be" {
   var rng = random.new(5), cut_short = 0
   for _ in 0..1500 {
     for request in [rounds.varied_request(edit rng), rounds.contested_request(edit rng, 7)] {

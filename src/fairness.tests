@@ -9,7 +9,7 @@ import ./rounds { Rounds }
 import ./samples { batch, solar }
 import ./yielding
 
-test "no school waits while its classroom is unused, or goes to less needy schools" (
+test "no school waits while its classroom is unused, or goes to schools of lower rank" (
   drawn: Rounds,
 ) {
   for request in drawn.with_and_without_extras() {
@@ -20,7 +20,7 @@ test "no school waits while its classroom is unused, or goes to less needy schoo
   }
 }
 
-test "a waiting solar site loses low-power computers only to needier solar sites" (drawn: Rounds) {
+test "a waiting solar site loses low-power computers only to sites of higher rank" (drawn: Rounds) {
   for request in drawn.with_and_without_extras() {
     plan = allocate(request)
     for entry in plan.waiting {
@@ -176,7 +176,7 @@ test "every machine is either shipped or still listed" (drawn: Rounds) {
   }
 }
 
-test "the order of the request's lists makes no difference" (drawn: Rounds) {
+test "the order of the request's lists makes no difference to the plan" (drawn: Rounds) {
   for request in drawn.with_and_without_extras() {
     batches = request.inventory.map(gift => Batch { ..gift, serials: gift.serials.reversed() })
     backward = Request {
@@ -193,7 +193,7 @@ test "the order of the request's lists makes no difference" (drawn: Rounds) {
   }
 }
 
-test "nor does the round's number, or the record of other machines" (drawn: Rounds) {
+test "the round's number and a record of other machines don't change the plan" (drawn: Rounds) {
   for request in drawn.requests() {
     delivered = request.schools.map(school => samples.delivery(school.name, 3, [school.name]))
     expect allocate(Request { ..request, round: 4, delivered }) == allocate(request)

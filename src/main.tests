@@ -13,7 +13,7 @@ fn with_tool(scene: fn()) {
   scenarios.run(main, autostart: false, files: [("in", example.utf8_lossy())], scene)
 }
 
-test "the example, from a file or from standard input" with scenarios {
+test "the example gets its plan, from a file or from standard input" with scenarios {
   with_tool(() => {
     printed = CommandResult { stdout: example_plan.utf8_lossy() }
     expect run_command("in") == printed
@@ -252,7 +252,7 @@ test "a machine that has gone is refused with another space, dash or width" with
   )
 }
 
-test "so is one that's in stock under two such spellings" with scenarios {
+test "a machine that's in stock again with another space or width is refused" with scenarios {
   expect_refusal(
     request_with_serials(["AB-1", "\u{ff21}B- 1"]),
     "the serial number \"\u{ff21}B- 1\" is listed twice",

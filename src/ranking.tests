@@ -26,7 +26,7 @@ test "ratios that differ by a hair aren't rounded together" {
   expect order([a, school("b", 999_999_999, 999_999_998)]) == "b a"
 }
 
-test "ties go to credit, then to pupils, then by name" {
+test "ties in need go to credit, then to pupils, then by name" {
   per_100 = each(0, 1)
   expect order([
     school("d", 100, per_100),

@@ -53,7 +53,7 @@ test "a serial number or a school can't be listed twice, however it's typed" {
   )
 }
 
-test "nor does it make a serial number by itself" {
+test "a serial number that has only invisible characters is blank" {
   expect refused_at("A1", "\u{200e}") == "inventory[0].serials[0]"
 }
 

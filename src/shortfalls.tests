@@ -11,22 +11,22 @@ fn lacks(waiting: School, inventory: [Batch]) -> List<Shortfall> {
   lacks_in(request_for([waiting], inventory))
 }
 
-test "it names the model that's nearest to a classroom" {
+test "a shortfall names the model that's nearest to a classroom" {
   expect lacks(school("a"), [batch(1, "laptop"), batch(2, "netbook")])
     == [Shortfall { model: "netbook", computers: 1 }]
 }
 
-test "it asks for monitors before as many computers" {
+test "a shortfall asks for monitors before as many computers" {
   expect lacks(school("a", 330), [batch(3, "tower")])
     == [Shortfall { model: "tower", monitors: 3, watts_per_monitor: 10 }]
 }
 
-test "it says when a donor's conditions are in the way" {
+test "a shortfall says when a donor's conditions are in the way" {
   expect lacks(school("a"), [batch(1, "laptop"), batch(9, "laptop", "northern")])
     == [Shortfall { model: "laptop", computers: 2, computers_ruled_out: 2 }]
 }
 
-test "it says how much the missing monitors may draw" {
+test "a shortfall says how much the missing monitors may draw" {
   expect lacks(school("a", 400), [batch(3, "tower"), batch(1, "lcd")])
     == [Shortfall { model: "tower", monitors: 2, watts_per_monitor: 35 }]
 }
@@ -40,22 +40,22 @@ test "a school that's short of power can have thriftier equipment or more power"
   ]
 }
 
-test "a school with no power lacks both" {
+test "a school with no power and nothing in stock lacks both computers and power" {
   expect lacks(school("a", 0), []) == [Shortfall { model: "netbook", computers: 3, watts: 45 }]
 }
 
-test "what other schools were sent doesn't count" {
+test "a shortfall doesn't count on what other schools were sent" {
   request = request_for([school("a"), school("b")], [batch(4, "laptop")])
   expect lacks_in(request) == [Shortfall { model: "laptop", computers: 2 }]
 }
 
-test "nor do their extras, and the waiting school's own are no part of what it lacks" {
+test "a shortfall doesn't count on others' extras, or ask for the waiting school's own" {
   schools = [samples.asking(1, school("a")), samples.asking(4, school("b"))]
   expect lacks_in(request_for(schools, [batch(5, "laptop")]))
     == [Shortfall { model: "laptop", computers: 2 }]
 }
 
-test "few listed models, or none" {
+test "with no models there's no shortfall, and with no monitor listed one is taken to draw 20 W" {
   var request = Request { ..request_for([school("a", 300)], []), models: Map() }
   expect lacks_in(request).is_empty()
 
@@ -64,7 +64,7 @@ test "few listed models, or none" {
     == [Shortfall { model: "box", computers: 3, monitors: 3, watts_per_monitor: 20, watts: 60 }]
 }
 
-test "the largest figures don't overflow" {
+test "the largest figures don't overflow a shortfall" {
   most = 1_000_000_000
   request = Request {
     ..request_for([School { ..school("a", 0), pupils: most, class_size: most }], []),
@@ -112,7 +112,7 @@ fn machines_first(way: Shortfall) -> (Int, Int, Int) {
   (way.computers + way.monitors, way.watts, way.computers)
 }
 
-test "the ways listed need the least extra power, and the fewest machines" (drawn: Rounds) {
+test "the shortfalls listed need the least extra power, and the fewest machines" (drawn: Rounds) {
   for request in drawn.with_and_without_extras() {
     plan = classrooms.allocate(request)
     for entry in plan.waiting {

@@ -64,7 +64,7 @@ test "nothing that's invisible, and no kind of space, tells two serial numbers a
   }
 }
 
-test "any letter, digit or sign does" {
+test "any letter, digit or sign tells two names apart" {
   for seen in ["Lu", "Ll", "Nd", "P", "S"].flat_map(category => chars_with(category)) {
     expect not count_as_one("SN1", "SN{seen}1")
   }

@@ -2,7 +2,7 @@ import ./plain
 import ./rounds { Rounds }
 
 // That it rules out no classroom wrongly is proved. Missing one would make the audit panic.
-test "it rules out every model that has no classroom" (drawn: Rounds) {
+test "the tallies rule out every model that has no classroom" (drawn: Rounds) {
   for request in drawn.requests() {
     for school in request.schools {
       items =

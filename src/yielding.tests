@@ -15,7 +15,7 @@ test "a strong solar site takes ordinary computers if that gets a weak one serve
     == "a: 3 open-laptop; b: 3 open-netbook; c waits"
 }
 
-test "it keeps its first call if yielding would strand it, or would help no solar site" {
+test "a site keeps its first call if yielding would strand it, or would help no solar site" {
   inventory = [batch(3, "netbook"), batch(3, "laptop")]
   expect outcome([school("a"), solar("b", 500), solar("c")], inventory)
     == "a: 3 open-laptop; b: 3 open-netbook; c waits"
@@ -31,14 +31,14 @@ test "one site yields, though another that would be stranded keeps its first cal
   ) == "a: 4 open-laptop; b: 3 open-netbook; c: 3 northern-laptop; d: 3 open-netbook"
 }
 
-test "the site that's helped may be a strong one, which gets the monitors that are freed" {
+test "a site may yield for a strong one, which gets the monitors that are freed" {
   expect outcome(
     [solar("a", 500), solar("b", 500, class_size: 6)],
     [batch(3, "mini"), batch(3, "laptop"), batch(4, "tower"), batch(4, "led")],
   ) == "a: 3 open-laptop; b: 4 open-tower, 4 open-led"
 }
 
-test "a site yields for a needier one than the site that then has to wait" {
+test "a site yields for one of higher rank than the site that then has to wait" {
   expect outcome(
     [solar("a", 500), solar("b", class_size: 6), solar("c", class_size: 2)],
     [batch(5, "netbook"), batch(3, "laptop")],
@@ -76,7 +76,7 @@ test "a site that gets its first call back frees its monitors too" {
 }
 
 // With its first call back, a would choose the minis. Then d and e would gain, but b would lose.
-test "it takes just the classroom that it left, if its first call would cost a needier school" {
+test "a site takes just the classroom that it left, if its first call would cost a school its own" {
   north = [solar("a", 500), solar("b", 500, 6), solar("c", 100, 8), school("e", 100, 6)]
   expect outcome(north.map(listed => School { ..listed, region: "North" }) + [solar("d", 500, 2)], [
     batch(4, "mini"),
@@ -124,7 +124,7 @@ test "a site takes its low-power classroom if that lets the others move up and s
     """)
 }
 
-test "it does at real class sizes too" {
+test "at real class sizes, a site takes its low-power classroom if that serves all the others" {
   inventory = [("Netbook", "N", 39), ("T440", "T", 17), ("X230", "X", 22)].map(
     ((model, prefix, count)) => Batch {
       donor: "Bank",
@@ -179,10 +179,10 @@ fn gave_up_first_call(request: Request, plan: Plan, name: Str) -> Bool {
     and not plan.shipments.any(sent => sent.school == name and plain.had_first_call(request, sent))
 }
 
-// True if the neediest site that only one of the plans serves is served by `plan`.
+// True if the highest-ranked site that only one of the plans serves is served by `plan`.
 fn is_better(plan: Plan, other: Plan, sites: [Text]) -> Bool {
-  sites.first_where(site => is_served(plan, site) != is_served(other, site)) is some(neediest)
-    and is_served(plan, neediest)
+  sites.first_where(site => is_served(plan, site) != is_served(other, site)) is some(first)
+    and is_served(plan, first)
 }
 
 fn sites_by_rank(request: Request) -> List<Text> {
@@ -219,7 +219,7 @@ test "a site yields only if it's served anyway, and that gets another served" (d
   for request in drawn.requests() { _ = check_yielding(request) }
 }
 
-test "the same holds where sites compete for a few computers, and some do yield" {
+test "where sites compete for a few computers, some yield, but only to get another served" {
   var rng = random.new(1), yields = 0
   for _ in 0..2000 {
     if check_yielding(rounds.contested_request(edit rng)) { yields += 1 }
@@ -252,14 +252,14 @@ test "no school waits just because a site left its low-power classroom in stock"
   for request in drawn.requests() { check_each_yield(request) }
 }
 
-test "the same holds where sites compete, and several could yield" {
+test "where several sites could yield, no site's unused classroom keeps a school waiting" {
   var rng = random.new(2)
   for n in 0..2000 {
     check_each_yield(rounds.contested_request(edit rng, 4 + n % 4))
   }
 }
 
-test "the same holds where there's just enough for everyone" {
+test "where there's just enough for everyone, no site's unused classroom keeps a school waiting" {
   var rng = random.new(4)
   for _ in 0..3000 { check_each_yield(rounds.tight_request(edit rng)) }
 }
