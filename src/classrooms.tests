@@ -1,6 +1,6 @@
-import ./outcomes { outcome }
+import ./outcomes { expect_plan, outcome }
 import ./request { Policy, School }
-import ./samples { batch, request_for, school, solar }
+import ./samples { batch, gift, request_for, request_for_gifts, school, solar }
 
 expect outcome([], []) == ""
 expect outcome([school("a")], []) == "a waits"
@@ -33,6 +33,34 @@ test "conditions cover both computers and monitors" {
   expect outcome([school("a")], [batch(3, "tower"), batch(3, "lcd", "northern")]) == "a waits"
 }
 
+test "a gift goes only to a school that meets all of its donor's conditions" {
+  schools = [
+    School { ..school("Ash", 500), region: "North" },
+    School { ..school("Birch", 500), region: "North", tags: ["public"] },
+    School { ..school("Cedar", 500), tags: ["public"] },
+  ]
+  var request = request_for_gifts(schools, [gift(5), gift(3, "T440", "U", "Club")])
+  request.donors["Bank"] = [:regions(["North", "East"]), :tags(["public"])]
+  request.donors["Club"] = [:schools(["Cedar"])]
+  expect_plan(request, """
+    SHIPMENTS
+    #2 Birch: 2 seats and 1 spare, 135 W
+      3 x T440 from Bank
+        T1, T2, T3
+
+    #3 Cedar: 2 seats and 1 spare, 135 W
+      3 x T440 from Club
+        U1, U2, U3
+
+    WAITING
+    #1 Ash: needs 2 seats and 1 spare, waiting credit 0
+      lacks 3 computers (donors' conditions rule out 2 in stock), for a set of T440
+
+    STILL IN STOCK
+      2 x T440 from Bank
+    """)
+}
+
 test "each desktop needs a monitor that fits, even the spare" {
   expect outcome([school("a")], [batch(3, "tower"), batch(2, "lcd")]) == "a waits"
   expect outcome([school("a")], [batch(3, "mini"), batch(3, "lcd")]) == "a waits"
@@ -62,6 +90,23 @@ test "the policy says what counts as low-power" {
   (limit, served) = each((44, "a"), (45, "b"))
   plan = allocate(Request { ..request, policy: Policy { low_power_watts: limit } })
   expect plan.shipments.map(sent => sent.school) == [served]
+}
+
+test "the policy sets the seats, the spares and what a solar site has first call on" {
+  var request = request_for_gifts([school("Ash", 500, 3), solar("Birch", 225, 3)], [gift(5)])
+  request.policy = Policy { pupils_per_seat: 1, seats_per_spare: 2, low_power_watts: 45 }
+  expect_plan(request, """
+    SHIPMENTS
+    #2 Birch: 3 seats and 2 spares, 225 W
+      5 x T440 from Bank
+        T1, T2, T3, T4, T5
+
+    WAITING
+    #1 Ash: needs 3 seats and 2 spares, waiting credit 0
+      lacks 5 computers, for a set of T440
+
+    STILL IN STOCK: none
+    """)
 }
 
 test "what a solar site can't use yet goes to a grid school only as a last resort" {

@@ -168,6 +168,27 @@ test "extras may be from another donor, but not of another model" {
     """)
 }
 
+test "extras stop at the school's power, and at a donor's conditions" {
+  schools = [asking(3, school("Far Ridge", 224)), asking(3, school("Hilltop"))]
+  var request = request_for_gifts(schools, [gift(8, donor: "Firm"), gift(2, prefix: "U")])
+  request.donors["Bank"] = [:regions(["North"])]
+  expect_plan(request, """
+    SHIPMENTS
+    #1 Far Ridge: 2 seats and 2 spares, 180 W
+      4 x T440 from Firm
+        T1, T2, T3, T7
+
+    #2 Hilltop: 2 seats and 2 spares, 180 W
+      4 x T440 from Firm
+        T4, T5, T6, T8
+
+    WAITING: none
+
+    STILL IN STOCK
+      2 x T440 from Bank
+    """)
+}
+
 fn without_lacks(waiting: [Waiting]) -> List<Waiting> {
   waiting.map(entry => Waiting { ..entry, lacks: [] })
 }

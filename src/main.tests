@@ -231,6 +231,21 @@ fn expect_refusal(request: Request, message: Str) {
   })
 }
 
+test "of several mistakes, the one in the earliest batch is named" with scenarios {
+  namesakes = [school("Ash"), school("ASH")]
+  retyped = Batch { donor: "Bnak", model: "T440", serials: ["t1"] }
+  expect_refusal(
+    Request { ..request_for_gifts(namesakes, [gift(2)]), inventory: [gift(2), retyped] },
+    `the inventory's donor "Bnak" isn't listed under donors`,
+  )
+
+  twice = Batch { ..gift(0), serials: ["T1", "t1"] }
+  expect_refusal(
+    request_for_gifts(namesakes, [twice, gift(1, "T450", "U")]),
+    `the serial number "t1" is listed twice`,
+  )
+}
+
 test "a serial number that has gone, or went twice, is refused whatever the options"
     with scenarios {
   gone = delivery("Lakeside", 2, ["C1", "C2"])

@@ -84,6 +84,39 @@ test "a serial number can't have a comma, but any other name can" {
   expect named.validate() succeeds
 }
 
+test "a request with every mistake has them named in order, as each is corrected" {
+  var request = Request {
+    ..request_for(
+      [school("a"), school("A")],
+      [
+        Batch { donor: "who", model: "slab", serials: ["A", "a", "G", "B", "b"] },
+        Batch { donor: "open", model: "brick", serials: ["C,D"] },
+      ],
+    ),
+    delivered: [delivery("Hill", 1, ["G", "g"]), delivery("Lake", 2, ["E,F"])],
+  }
+
+  expect request.validate() fails :comma_in_serial("C,D")
+  request.inventory[1].serials.clear()
+  expect request.validate() fails :comma_in_serial("E,F")
+  request.delivered[1].serials.clear()
+  expect request.validate() fails :repeated_serial("g")
+  request.delivered[0].serials.truncate(1)
+  expect request.validate() fails :unknown_model("slab")
+  request.inventory[0].model = "laptop"
+  expect request.validate() fails :unknown_donor("who")
+  request.inventory[0].donor = "open"
+  expect request.validate() fails :repeated_serial("a")
+  request.inventory[0].serials = ["G", "B", "b"]
+  expect request.validate() fails :already_delivered("G", "Hill", 1)
+  request.inventory[0].serials.clear()
+  expect request.validate() fails :unknown_model("brick")
+  request.inventory[1].model = "laptop"
+  expect request.validate() fails :repeated_school("A")
+  request.schools.truncate(1)
+  expect request.validate() succeeds
+}
+
 test "rounds count from 1, and a serial number in the record can't be blank" {
   entry = `{"school": "Elm", "round": 7, "donor": "Mill", "model": "T0", "serials": ["B1"]}`
   (round, listed, path) = each(

@@ -68,9 +68,13 @@ const real_models: Map<Text, Model> = Map.of_pairs([
   ("E5450", Model { kind: :laptop, watts: 65 }),
   ("Chromebook", Model { kind: :laptop, watts: 15 }),
   ("Netbook", Model { kind: :laptop, watts: 15 }),
+  ("Stream", Model { kind: :laptop, watts: 15 }),
   ("X230", Model { kind: :laptop, watts: 35 }),
   ("OptiPlex", Model { kind: :desktop, watts: 90, connectors: [:vga] }),
+  ("NUC", Model { kind: :desktop, watts: 20, connectors: [:hdmi] }),
   ("E190", Model { kind: :monitor, watts: 25, connectors: [:vga] }),
+  ("CRT", Model { kind: :monitor, watts: 70, connectors: [:vga] }),
+  ("V22", Model { kind: :monitor, watts: 10, connectors: [:hdmi] }),
 ])
 
 pub fn gift(count: Int, model: Str = "T440", prefix: Str = "T", donor: Str = "Bank") -> Batch {

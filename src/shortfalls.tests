@@ -1,9 +1,10 @@
 import ./classrooms
+import ./outcomes { expect_plan }
 import ./plain
 import ./plan { Item, Plan }
 import ./request { Batch, Model, Policy, Request, School }
 import ./rounds { Rounds }
-import ./samples { batch, request_for, school }
+import ./samples { batch, gift, request_for, request_for_gifts, school }
 
 fn lacks_in(request: Request) -> List<Shortfall> { classrooms.allocate(request).waiting[0].lacks }
 
@@ -38,6 +39,34 @@ test "a school that's short of power can have thriftier equipment or more power"
     Shortfall { model: "tower", monitors: 1, watts_per_monitor: 20 },
     Shortfall { model: "tower", watts: 50 },
   ]
+}
+
+test "a school that's left only hungry monitors lacks a thriftier one, or else power" {
+  var request = request_for_gifts(
+    [school("Ash", 390), school("Birch", 450)],
+    [gift(6, "OptiPlex", "D"), gift(2, "E190", "M"), gift(4, "CRT", "R"), gift(3, "V22", "V")],
+  )
+  request.models["V22"].watts = 18
+  expect_plan(request, """
+    SHIPMENTS
+    #1 Ash: 2 seats and 1 spare, 390 W
+      3 x OptiPlex from Bank
+        D1, D2, D3
+      2 x E190 from Bank
+        M1, M2
+      1 x CRT from Bank
+        R1
+
+    WAITING
+    #2 Birch: needs 2 seats and 1 spare, waiting credit 0
+      lacks 1 monitor of up to 40 W, for a set of OptiPlex
+      or else 30 W of power, for a set of OptiPlex
+
+    STILL IN STOCK
+      3 x CRT from Bank
+      3 x OptiPlex from Bank
+      3 x V22 from Bank
+    """)
 }
 
 test "a school with no power and nothing in stock lacks both computers and power" {

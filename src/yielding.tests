@@ -166,6 +166,81 @@ test "at real class sizes, a site takes its low-power classroom if that serves a
     """)
 }
 
+test "a site takes its unused classroom for a waiting site, and leaves the desktops to another" {
+  north = [solar("Ash", 500), solar("Birch", 500, 6), solar("Cedar", 100, 8), school("Elm", 100, 6)]
+  schools = north.map(listed => School { ..listed, region: "North" }) + [solar("Dale", 500, 2)]
+  gifts = [gift(4, "NUC", "D"), gift(3), gift(8, "Netbook", "N", "Club"), gift(4, "V22", "V")]
+  var request = request_for_gifts(schools, gifts)
+  request.donors["Club"] = [:regions(["North"])]
+  expect_plan(request, """
+    SHIPMENTS
+    #1 Ash: 2 seats and 1 spare, 45 W
+      3 x Netbook from Club
+        N6, N7, N8
+
+    #2 Birch: 3 seats and 1 spare, 120 W
+      4 x NUC from Bank
+        D1, D2, D3, D4
+      4 x V22 from Bank
+        V1, V2, V3, V4
+
+    #3 Cedar: 4 seats and 1 spare, 75 W
+      5 x Netbook from Club
+        N1, N2, N3, N4, N5
+
+    #4 Dale: 1 seat and 1 spare, 90 W
+      2 x T440 from Bank
+        T1, T2
+
+    WAITING
+    #5 Elm: needs 3 seats and 1 spare, waiting credit 0
+      lacks 4 computers, for a set of Netbook
+      or else 3 computers and 80 W of power, for a set of T440
+
+    STILL IN STOCK
+      1 x T440 from Bank
+    """)
+}
+
+// If Ash took the Chromebooks and Birch the Streams, Elm could have the T440s.
+test "sites are tried one at a time, so a school waits where two would both have to go back" {
+  schools = [
+    solar("Ash", 100, 2),
+    solar("Birch", 100, 2),
+    solar("Cedar", 500, 10),
+    solar("Dale", 100, 10),
+    school("Elm", 200, 6),
+  ]
+  low_power = [gift(6, "Netbook", "N"), gift(2, "Chromebook", "C"), gift(2, "Stream", "S")]
+  request = request_for_gifts(schools, low_power + [gift(4), gift(6, "E5450", "E")])
+  expect_plan(request, """
+    SHIPMENTS
+    #1 Ash: 1 seat and 1 spare, 90 W
+      2 x T440 from Bank
+        T1, T2
+
+    #2 Birch: 1 seat and 1 spare, 90 W
+      2 x T440 from Bank
+        T3, T4
+
+    #3 Cedar: 5 seats and 1 spare, 390 W
+      6 x E5450 from Bank
+        E1, E2, E3, E4, E5, E6
+
+    #4 Dale: 5 seats and 1 spare, 90 W
+      6 x Netbook from Bank
+        N1, N2, N3, N4, N5, N6
+
+    WAITING
+    #5 Elm: needs 3 seats and 1 spare, waiting credit 0
+      lacks 2 computers, for a set of Chromebook
+
+    STILL IN STOCK
+      2 x Chromebook from Bank
+      2 x Stream from Bank
+    """)
+}
+
 // What would be shipped and left if just these sites gave up their first call.
 fn plan_if_yielding(request: Request, sites: [Text]) -> Plan {
   setup = Setup.new(request)
