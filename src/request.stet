@@ -4,6 +4,7 @@
 pub module
 
 import json { Json }
+import ./mistakes
 import ./promises
 import ./spelling
 
@@ -93,108 +94,10 @@ pub Mistake is Shown {
   }
 }
 
-// Repeats are found however they were typed, since "ab1" and "AB1 " are one machine.
+// Fails with the first mistake that it finds. Repeats are found however they were typed, since
+// "ab1" and "AB1 " are one machine.
 pub fn Request.validate(self) fails Mistake {
   claim succeeds == promises.is_valid(self)
 
-  spec in_stock = promises.serials_in(@inventory)
-  spec recorded = promises.serials_gone(@delivered)
-  proof distinct_together(in_stock, recorded)
-
-  for batch in @inventory { refuse_commas(batch.serials) }
-  for entry in @delivered { refuse_commas(entry.serials) }
-
-  gone = index_by_serial(@delivered)
-  var serials = Set<Text>()
-  for at, batch in @inventory {
-    invariant has_a_key_for_each(serials, promises.serials_in(@inventory[..at]))
-    invariant every key in serials { not gone.has(key) }
-
-    if not @models.has(batch.model) { fail :unknown_model(batch.model) }
-    if not @donors.has(batch.donor) { fail :unknown_donor(batch.donor) }
-    spec earlier = promises.serials_in(@inventory[..at])
-    prove (earlier + batch.serials).is_prefix_of(in_stock)
-    for position, serial in batch.serials {
-      invariant has_a_key_for_each(serials, earlier + batch.serials[..position])
-
-      key = spelling.key(serial)
-      if gone.get(key) is some(entry) {
-        fail :already_delivered(serial, @delivered[entry].school, @delivered[entry].round)
-      }
-
-      if not serials.add(key) { fail :repeated_serial(serial) }
-    }
-  }
-
-  refuse_namesakes(@schools)
-}
-
-fn refuse_commas(serials: [Name]) fails Mistake {
-  claim succeeds == promises.have_no_commas(serials)
-
-  for serial in serials {
-    if serial.contains(",") or serial.contains("，") { fail :comma_in_serial(serial) }
-  }
-}
-
-fn refuse_namesakes(schools: [School]) fails Mistake {
-  claim succeeds == schools.all_distinct(school => spelling.key(school.name))
-
-  var names = Set<Text>()
-  for at, school in schools {
-    invariant every done in schools[..at] { names.has(spelling.key(done.name)) }
-    invariant every key in names {
-      any done in schools[..at] { spelling.key(done.name) == key }
-    }
-
-    if not names.add(spelling.key(school.name)) { fail :repeated_school(school.name) }
-  }
-}
-
-// Maps the key of each serial number in the record to the position of its entry.
-fn index_by_serial(record: [Delivery]) -> Map<Text, Size> fails Mistake {
-  claim succeeds == promises.serials_gone(record).all_distinct(serial => spelling.key(serial))
-  claim if succeeds { indexes(result, promises.serials_gone(record)) }
-
-  var positions = Map<Text, Size>()
-  for at, entry in record {
-    invariant indexes(positions, promises.serials_gone(record[..at]))
-
-    spec earlier = promises.serials_gone(record[..at])
-    prove (earlier + entry.serials).is_prefix_of(promises.serials_gone(record))
-    for position, serial in entry.serials {
-      invariant indexes(positions, earlier + entry.serials[..position])
-
-      key = spelling.key(serial)
-      if positions.has(key) { fail :repeated_serial(serial) }
-      positions[key] = at
-    }
-  }
-
-  positions
-}
-
-spec fn indexes(positions: Map<Text, Size>, names: [Name]) -> Bool {
-  names.all_distinct(name => spelling.key(name))
-    and (every name in names { positions.has(spelling.key(name)) })
-    and every key, _ in positions {
-      any name in names { spelling.key(name) == key }
-    }
-}
-
-proof fn distinct_together(first: [Name], second: [Name]) {
-  claim (first + second).all_distinct(name => spelling.key(name))
-    == (first.all_distinct(name => spelling.key(name))
-      and second.all_distinct(name => spelling.key(name))
-      and every a in first {
-        every b in second { spelling.key(a) != spelling.key(b) }
-      })
-}
-
-spec fn has_a_key_for_each(keys: Set<Text>, names: [Name]) -> Bool {
-  names.all_distinct(name => spelling.key(name))
-    and (every name in names { keys.has(spelling.key(name)) })
-    and every key in keys {
-      any name in names { spelling.key(name) == key }
-    }
+  mistakes.refuse_any(self)
 }
