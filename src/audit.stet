@@ -18,7 +18,7 @@ pub fn passes(request: Request, plan: Plan) -> Bool {
     and suit_their_schools(request, ranked, plan.shipments)
     and describe_their_schools(request, ranked, plan.waiting)
     and lists_everyone(request, plan)
-    and ranks_follow_need(request, plan)
+    and ranks_are_true_and_in_order(request, ranked, plan)
     and marks_just_the_overdue(request, plan)
     and turns.pass_nobody_over(request, ranked, plan, unshipped)
     and no_grid_school_has_saved_extras(request, plan)
@@ -142,11 +142,10 @@ fn lists_everyone(request: Request, plan: Plan) -> Bool {
     })
 }
 
-fn ranks_follow_need(request: Request, plan: Plan) -> Bool {
-  proved require promises.names_are_distinct(request)
-  claim if result { promises.ranks_follow_need(request, plan) }
+fn ranks_are_true_and_in_order(request: Request, ranked: [School], plan: Plan) -> Bool {
+  proved require every at, school in ranked { promises.has_rank(request, school.name, at + 1) }
+  claim if result { promises.ranks_are_true_and_in_order(request, plan) }
 
-  ranked = ranking.rank(request.policy, request.schools)
   plan.shipments.all(shipment => has_rank(ranked, shipment.school, shipment.rank))
     and plan.waiting.all(entry => has_rank(ranked, entry.school, entry.rank))
     and are_rising(plan.shipments.map(shipment => shipment.rank))

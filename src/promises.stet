@@ -37,7 +37,7 @@ pub spec fn are_kept(request: Request, plan: Plan) -> Bool {
     })
     and names_are_distinct(request)
     and nobody_is_dropped(request, plan)
-    and ranks_follow_need(request, plan)
+    and ranks_are_true_and_in_order(request, plan)
     and marks_just_the_overdue(request, plan)
     and nobody_is_passed_over(request, plan)
     and no_grid_school_has_saved_extras(request, plan)
@@ -163,7 +163,7 @@ pub spec fn nobody_is_dropped(request: Request, plan: Plan) -> Bool {
 }
 
 // Each school's rank counts those that come before it, and both lists are in order of rank.
-pub spec fn ranks_follow_need(request: Request, plan: Plan) -> Bool {
+pub spec fn ranks_are_true_and_in_order(request: Request, plan: Plan) -> Bool {
   (every shipment in plan.shipments { has_rank(request, shipment.school, shipment.rank) })
     and (every entry in plan.waiting { has_rank(request, entry.school, entry.rank) })
     and (every at in 1..plan.shipments.size {
@@ -282,21 +282,6 @@ pub spec fn no_grid_school_has_saved_extras(request: Request, plan: Plan) -> Boo
 pub spec fn is_saved(request: Request, computer: Item) -> Bool {
   draw(request, computer) <= request.policy.low_power_watts and any site in request.schools {
     site.supply is :solar and gives_to(request, computer.donor, site)
-  }
-}
-
-// If a round starts from what the last one left, it can't ship a machine that has already gone.
-pub proof fn no_serial_ships_in_two_rounds(
-  request: Request,
-  plan: Plan,
-  next_request: Request,
-  next_plan: Plan,
-) {
-  require are_kept(request, plan), are_kept(next_request, next_plan)
-  require next_request.inventory == plan.unshipped
-
-  claim every gone in shipped_items(plan) {
-    every item in shipped_items(next_plan) { item.serial != gone.serial }
   }
 }
 

@@ -2,6 +2,9 @@
 import ./promises { comes_before, is_needier, rank_of }
 import ./request { Policy, School }
 
+// True if serving `b` before `a` would be unfair to `a`. `comes_before` gives the whole order, but
+// it follows the code step by step, so one slip could be in both. This is worded apart from it on
+// purpose, leaves out the ties that are only settled for order's sake, and holds for namesakes too.
 spec fn has_priority(policy: Policy, a: School, b: School) -> Bool {
   // If either is overdue, the one with more credit is.
   if (promises.is_overdue(policy, a) or promises.is_overdue(policy, b))
