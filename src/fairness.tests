@@ -62,6 +62,7 @@ fn demand_for(request: Request, computer: Item) -> Int {
   })
 }
 
+// How many of them are saved for solar sites, and then the demand for them all.
 fn loss_to_others(request: Request, computers: [Item]) -> (Int, Int) {
   saved = computers.count(computer => is_saved(request, computer))
   (saved, computers.sum(computer => demand_for(request, computer)))
@@ -122,8 +123,8 @@ fn demand_for_screen(request: Request, screen: Item) -> Int {
 fn check_monitors(request: Request) {
   plan = allocate(request)
   for sent in chosen_in_turn(request, plan) {
-    loss = loss_to_others(request, sent.computers)
-    if sent.monitors.sum(screen => demand_for_screen(request, screen)) <= loss.1 { continue }
+    (saved, demand) = loss_to_others(request, sent.computers)
+    if sent.monitors.sum(screen => demand_for_screen(request, screen)) <= demand { continue }
 
     // Its monitors are in more demand than its computers, so no set as good can do without such.
     school = named(request, sent.school)
@@ -132,10 +133,10 @@ fn check_monitors(request: Request) {
     for model in request.models.keys() {
       instead = left.filter(item => if plain.is_screen(request, item) {
         is_affordable(request, school, model, item)
-          and count * demand_for_screen(request, item) <= loss.1
+          and count * demand_for_screen(request, item) <= demand
       } else {
         item.model == model
-          and loss_to_others(request, List.filled(count, item)) <= loss
+          and loss_to_others(request, List.filled(count, item)) <= (saved, demand)
           and (plain.is_low_power(request, item) or not had_first_call(request, sent))
       })
 

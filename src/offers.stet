@@ -20,7 +20,7 @@ pub fn best_offer(stock: Stock, applicant: Applicant, considers: fn(Shelf) -> Bo
     computers = computers_from(stock, shelf, applicant) else continue
 
     // Looking for monitors takes the longest, and they can't make up for the computers.
-    if least is some(known) and loss_of_computers(stock, computers) > known.0 { continue }
+    if least is some(known) and loss_of_computers(stock, computers) > known.computers { continue }
     offer = complete(stock, shelf, applicant, computers) else continue
     loss = loss_to_others(stock, offer)
     if least is some(known) and loss >= known { continue }
@@ -44,17 +44,31 @@ pub fn ranked_offers(
   found.sorted_by(offer => loss_to_others(stock, offer))
 }
 
-type Loss = ((Int, Int), Int, Int)
-
-// Computers count first. Monitors count against a set where they're in more demand than those.
-fn loss_to_others(stock: Stock, offer: Offer) -> Loss {
-  (saved, demand) = loss_of_computers(stock, offer.computers)
-  ((saved, demand), max(demand, stock.demand_for(offer.monitors)), -offer.watts)
+// What the other schools lose if one takes a classroom. Losses compare by their fields in order,
+// and the school gets the classroom with the least.
+data Loss {
+  computers: ComputerLoss,
+  demand_with_monitors: Int,  // The demand for its computers or its monitors, whichever is more.
+  thrift: Int,                // Minus its watts, so that weak supplies are left what they can run.
 }
 
-fn loss_of_computers(stock: Stock, computers: [Pick]) -> (Int, Int) {
+data ComputerLoss {
+  saved: Int,   // How many of them are saved for solar sites.
+  demand: Int,  // How many schools could use each of them, added up.
+}
+
+Loss is Ordered
+ComputerLoss is Ordered
+
+fn loss_to_others(stock: Stock, offer: Offer) -> Loss {
+  computers = loss_of_computers(stock, offer.computers)
+  demand_with_monitors = max(computers.demand, stock.demand_for(offer.monitors))
+  Loss { computers, demand_with_monitors, thrift: -offer.watts }
+}
+
+fn loss_of_computers(stock: Stock, computers: [Pick]) -> ComputerLoss {
   saved = computers.sum(pick => if stock.lots[pick.lot].is_saved { pick.count } else { 0 })
-  (saved, stock.demand_for(computers))
+  ComputerLoss { saved, demand: stock.demand_for(computers) }
 }
 
 // Counts, for each lot, the applicants who could use it if they were first in line.
