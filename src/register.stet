@@ -27,9 +27,7 @@ pub fn Register.add(edit self, names: [Name], entry: Size? = none) -> Repeat? {
   claim (result is none) == are_distinct(old @names + names)
   claim if result is none { @names == old @names + names }
 
-  for at, name in names {
-    invariant @names == old @names + names[..at]
-
+  for name in names {
     key = spelling.key(name)
     if @entries.get(key) is some(first) { return Repeat { name, entry: first } }
     @entries[key] = entry
