@@ -5,6 +5,7 @@ import ./plan { Plan }
 import ./request { Batch, Delivery, Name }
 import ./samples { asking, delivery, gift, request_for_gifts, request_with_serials, school }
 
+const readme: [u8] = embed "../README.md"
 const example: [u8] = embed "../examples/request.json"
 const example_plan: [u8] = embed "../examples/plan.txt"
 const example_next: [u8] = embed "../examples/next.json"
@@ -18,6 +19,19 @@ test "the example gets its plan, from a file or from standard input" with scenar
     printed = CommandResult { stdout: example_plan.utf8_lossy() }
     expect run_command("in") == printed
     expect run_command(each("", "-"), input: example.utf8_lossy()) == printed
+  })
+}
+
+// The first block in README.md that's marked with this language.
+fn readme_block(language: Str) -> Text {
+  (_, rest) = readme.utf8_lossy().cut_text("```{language}\n")
+  (rest else panic("README.md has such a block")).cut_text("```").0
+}
+
+test "README.md's first request gets the plan that it shows" with scenarios {
+  with_tool(() => {
+    expect run_command("", input: readme_block("json"))
+      == CommandResult { stdout: readme_block("text") }
   })
 }
 
